@@ -1,6 +1,8 @@
 // Short ways for tests to write towns and plots.
+import ./clue { Clue }
 import ./grid { Height, Plot, Town }
-import ./sun { Sun }
+import ./plan { Plan, Range, exactly }
+import ./sun { Light, Sun }
 
 pub const from_east = Sun { across: -12, down: 0, rise: 12 }
 pub const from_south = Sun { across: 0, down: -12, rise: 24 }
@@ -14,4 +16,22 @@ pub fn town_of(text: Str) -> Town {
   var town = Town.new(rows.size, 1)
   for each in grid.plots(town.side) { town.set(each, rows[each.row][each.column] - '0') }
   town
+}
+
+// A plan whose top row has these ranges, as in "1-4 3 2-5". Every other tower has one floor.
+pub fn plan_of(top_row: Str) -> Plan {
+  words = top_row.words().list()
+  var ranges = Plan.new(words.size, exactly(1))
+  for column, word in words {
+    ranges.set(
+      Plot { column, row: 0 },
+      Range { low: word[0] - '0', high: word[word.size - 1] - '0' },
+    )
+  }
+
+  ranges
+}
+
+pub fn morning_clue(roof: Str, light: Light) -> Clue {
+  Clue { hour: :morning, sun: from_east, roof: plot(roof), light }
 }

@@ -1,0 +1,55 @@
+// A plan says what's known of a town so far: a range of heights for each plot.
+import ./grid { Grid, Height, Plot, Town, plots }
+import ./sun { Light, Sun, is_shaded }
+
+pub data Range { low: Height, high: Height } where low <= high
+
+pub fn exactly(height: Height) -> Range { Range { low: height, high: height } }
+
+pub fn Range.has(self, height: Height) -> Bool { @low <= height <= @high }
+pub fn Range.is_settled(self) -> Bool { @low == @high }
+
+pub fn Range.label(self) -> Text {
+  if @is_settled() { "{@low}" } else { "{@low}–{@high}" }
+}
+
+pub type Plan = Grid<Range>
+
+// Whether the town is one of those that the plan leaves possible.
+pub spec fn allows(plan: Plan, town: Town) -> Bool {
+  town.side == plan.side and every plot: Plot {
+    if plot.is_within(plan.side) { plan.at(plot).has(town.at(plot)) }
+  }
+}
+
+pub fn is_settled(plan: Plan) -> Bool { plots(plan.side).all(plot => plan.at(plot).is_settled()) }
+
+// The town in which every tower is as tall as the plan allows.
+pub fn tallest_town(plan: Plan) -> Town {
+  claim result.side == plan.side
+  claim every plot: Plot {
+    if plot.is_within(plan.side) { result.at(plot) == plan.at(plot).high }
+  }
+
+  var town = Town.new(plan.side, 1)
+  for plot in plots(plan.side) { town.set(plot, plan.at(plot).high) }
+  town
+}
+
+// The light that a roof has however the ranges are settled, or none if it could still go either
+// way.
+pub fn certain_light(plan: Plan, roof: Plot, sun: Sun) -> Light? {
+  claim every town: Town {
+    if allows(plan, town) and roof.is_within(plan.side) and result is some(light) {
+      (light == :shaded) == is_shaded(town, roof, sun)
+    }
+  }
+
+  claim if is_settled(plan) and roof.is_within(plan.side) { result is not none }
+
+  own = plan.at(roof)
+  crossings = sun.crossings(roof, plan.side)
+  if crossings.any(it => plan.at(it.plot).low > own.high + it.headroom) { return :shaded }
+  if crossings.all(it => plan.at(it.plot).high <= own.low + it.headroom) { return :sunny }
+  none
+}
