@@ -49,6 +49,12 @@ pub type Headroom = Int where 0 <= it <= 3 * grid.max_side
 // The plots between a roof and the sun, with the nearest first.
 pub fn Sun.crossings(self, roof: Plot, side: Side) -> List<Crossing> {
   claim every crossing in result { crossing.plot.is_within(side) and crossing.plot != roof }
+  claim every town: Town {
+    if town.side == side {
+      is_shaded(town, roof, self)
+        == any it in result { town.at(it.plot) > town.at(roof) + it.headroom }
+    }
+  }
 
   var found = List<Crossing>()
   for steps in 1..side {

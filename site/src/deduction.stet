@@ -1,0 +1,111 @@
+// The reasoning that a player does, one mark at a time. It gives the hints, and it shows that a
+// puzzle has only one answer.
+import ./clue { Clue, fits }
+import ./grid { Plot, Town }
+import ./plan { Plan, Range, allows }
+
+pub type Reason =
+  | lets_light_by              // A tower is short enough to leave a sunny roof in the sun.
+  | reaches_light(past: Plot)  // A sunny roof is high enough to clear a tower's shadow.
+  | lies_in_shadow             // A shaded roof is low enough for some tower to shade it.
+  | casts_shadow               // Only this tower can shade a shaded roof, so it's tall enough to.
+
+// The clue narrows the plot to this range.
+pub data Deduction { clue: Clue, plot: Plot, range: Range, reason: Reason }
+
+// Returns none if the clue narrows nothing, which includes a clue that the plan already breaks.
+pub fn deduce(plan: Plan, clue: Clue) -> Deduction? {
+  claim if result is some(found) { follows(plan, clue, found) }
+  claim if result is some(found) { is_narrower(found.range, plan.at(found.plot)) }
+
+  match clue.light {
+    :sunny => from_sunshine(plan, clue)
+    :shaded => from_shade(plan, clue)
+  }
+}
+
+// Whether a deduction keeps every town that the plan and the clue both allow.
+pub spec fn follows(plan: Plan, clue: Clue, found: Deduction) -> Bool {
+  every town: Town {
+    if allows(plan, town) and fits(town, clue) { found.range.has(town.at(found.plot)) }
+  }
+}
+
+pub spec fn is_narrower(inner: Range, outer: Range) -> Bool {
+  outer.low <= inner.low and inner.high <= outer.high and inner != outer
+}
+
+fn from_sunshine(plan: Plan, clue: Clue) -> Deduction? {
+  proved require clue.light == :sunny
+  claim if result is some(found) { follows(plan, clue, found) }
+
+  roof = plan.at(clue.roof)
+  for crossing in clue.sun.crossings(clue.roof, plan.side) {
+    tower = plan.at(crossing.plot)
+    ceiling = roof.high + crossing.headroom
+    if tower.low > ceiling { return none }
+    if tower.high > ceiling {
+      range = Range { ..tower, high: ceiling }
+      return Deduction { clue, plot: crossing.plot, range, reason: :lets_light_by }
+    }
+
+    if tower.low > roof.low + crossing.headroom {
+      range = Range { ..roof, low: tower.low - crossing.headroom }
+      return Deduction { clue, plot: clue.roof, range, reason: :reaches_light(crossing.plot) }
+    }
+  }
+
+  none
+}
+
+fn from_shade(plan: Plan, clue: Clue) -> Deduction? {
+  proved require clue.light == :shaded
+  claim if result is some(found) { follows(plan, clue, found) }
+
+  roof = plan.at(clue.roof)
+  crossings = clue.sun.crossings(clue.roof, plan.side)
+  casters = crossings.filter(it => plan.at(it.plot).high > roof.low + it.headroom)
+  prove every town: Town {
+    if allows(plan, town) and fits(town, clue) {
+      any caster in casters { town.at(caster.plot) > town.at(clue.roof) + caster.headroom }
+    }
+  }
+
+  best = try casters.max_by(it => plan.at(it.plot).high - it.headroom)
+  tower = plan.at(best.plot)
+  if tower.high <= roof.high + best.headroom {
+    range = Range { ..roof, high: tower.high - best.headroom - 1 }
+    return Deduction { clue, plot: clue.roof, range, reason: :lies_in_shadow }
+  }
+
+  if casters.size == 1 and tower.low <= roof.low + best.headroom {
+    range = Range { ..tower, low: roof.low + best.headroom + 1 }
+    return Deduction { clue, plot: best.plot, range, reason: :casts_shadow }
+  }
+
+  none
+}
+
+// Makes deductions until there are no more.
+pub fn narrowed(start: Plan, clues: [Clue]) -> Plan {
+  claim result.side == start.side and keeps_answers(start, result, clues)
+
+  var plan = start, is_stuck = false
+  while not is_stuck {
+    is_stuck = true
+    for clue in clues {
+      while deduce(plan, clue) is some(found) {
+        plan.set(found.plot, found.range)
+        is_stuck = false
+      }
+    }
+  }
+
+  plan
+}
+
+spec fn keeps_answers(before: Plan, after: Plan, clues: [Clue]) -> Bool {
+  every town: Town {
+    if allows(before, town) and every clue in clues { fits(town, clue) } { allows(after, town) }
+  }
+}
