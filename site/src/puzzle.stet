@@ -1,0 +1,112 @@
+// What makes a puzzle fair. Any code may propose one, and `Puzzle.checked` decides.
+import ./clue { Clue, Hour, fits }
+import ./deduction { narrowed }
+import ./grid { Grid, Height, Plot, Side, Town, plots }
+import ./plan { Plan, Range, allows, exactly, is_settled, tallest_town }
+
+// All that a player is told: the limit on heights, the sketches' marks, and the heights given.
+pub data Evidence { tallest: Height, clues: List<Clue>, given: Grid<Height?> }
+
+pub spec fn explains(town: Town, evidence: Evidence) -> Bool {
+  has_given_heights(town, evidence) and every clue in evidence.clues { fits(town, clue) }
+}
+
+spec fn has_given_heights(town: Town, evidence: Evidence) -> Bool {
+  town.side == evidence.side() and every plot: Plot {
+    if plot.is_within(town.side) {
+      if evidence.given.at(plot) is some(height) {
+        town.at(plot) == height
+      } else {
+        town.at(plot) <= evidence.tallest
+      }
+    }
+  }
+}
+
+pub fn Evidence.side(self) -> Side { @given.side }
+
+pub fn Evidence.is_given(self, plot: Plot) -> Bool { @given.at(plot) is not none }
+
+pub fn Evidence.mark_on(self, roof: Plot, hour: Hour) -> Clue? {
+  @clues.first_where(clue => clue.roof == roof and clue.hour == hour)
+}
+
+pub fn Evidence.starting_plan(self) -> Plan {
+  claim every town: Town { allows(result, town) == has_given_heights(town, self) }
+
+  var start = Plan.new(@side(), exactly(1))
+  for plot in plots(@side()) { start.set(plot, @starting_range(plot)) }
+  start
+}
+
+pub fn Evidence.starting_range(self, plot: Plot) -> Range {
+  if @given.at(plot) is some(height) { exactly(height) } else { Range { low: 1, high: @tallest } }
+}
+
+// As far as a player can get by reasoning from one mark at a time.
+pub fn Evidence.deduced_plan(self) -> Plan { narrowed(@starting_plan(), @clues) }
+
+pub fn Evidence.without_given(self, plot: Plot) -> Evidence {
+  var rest = self
+  rest.given.set(plot, none)
+  rest
+}
+
+pub fn Evidence.is_explained_by(self, town: Town) -> Bool {
+  claim result == explains(town, self)
+
+  town.side == @side()
+    and plots(@side()).all(plot => @starting_range(plot).has(town.at(plot)))
+    and @clues.all(clue => clue.is_true_of(town))
+}
+
+// Looks for a town that has another height on a given plot, and explains everything else. Once no
+// more can be deduced, the tallest town that's left explains the sketches if any town does.
+pub fn Evidence.rival_at(self, plot: Plot) -> Town? {
+  claim if result is some(town) { is_rival(town, self, plot) }
+
+  rest = @without_given(plot)
+  for height in 1..=@tallest {
+    var supposed = rest.starting_plan()
+    supposed.set(plot, exactly(height))
+    town = tallest_town(narrowed(supposed, @clues))
+    if @given.at(plot) != town.at(plot) and rest.is_explained_by(town) { return town }
+  }
+
+  none
+}
+
+spec fn is_rival(town: Town, evidence: Evidence, plot: Plot) -> Bool {
+  evidence.given.at(plot) != town.at(plot) and explains(town, evidence.without_given(plot))
+}
+
+pub type Puzzle { pub readonly evidence: Evidence, pub readonly answer: Town }
+  // The sketches and the given heights are true of the answer, and of no other town.
+  claim explains(@answer, @evidence)
+  claim every town: Town {
+    if explains(town, @evidence) { is_same_town(town, @answer) }
+  }
+  // A height is given only if the sketches and the other given heights can't pin it down.
+  claim every plot: Plot {
+    if plot.is_within(@evidence.side()) and @evidence.is_given(plot) {
+      any town: Town { is_rival(town, @evidence, plot) }
+    }
+  }
+
+pub spec fn is_same_town(one: Town, other: Town) -> Bool {
+  one.side == other.side and every plot: Plot {
+    if plot.is_within(one.side) { one.at(plot) == other.at(plot) }
+  }
+}
+
+// Returns none unless deduction alone settles every height, and each given height is needed.
+pub fn Puzzle.checked(evidence: Evidence) -> Puzzle? {
+  deduced = evidence.deduced_plan()
+  answer = tallest_town(deduced)
+  if not is_settled(deduced) or not evidence.is_explained_by(answer) { return none }
+  for plot in plots(evidence.side()) {
+    if evidence.is_given(plot) and evidence.rival_at(plot) is none { return none }
+  }
+
+  Puzzle { evidence, answer }
+}
