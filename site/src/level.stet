@@ -1,0 +1,18 @@
+import ./day { Season }
+import ./grid { Height, Side }
+
+// `most_given` limits the heights that are given. `spare_marks` is how many marks the sketches have
+// beyond those that are needed, which makes a puzzle gentler.
+pub table Level | title: Str | side: Side | tallest: Height | season: Season | most_given: Size
+    | spare_marks: Size {
+  hamlet  | "Hamlet"  | 3 | 5 | :spring | 3 | 2
+  village | "Village" | 4 | 6 | :spring | 4 | 3
+  borough | "Borough" | 5 | 6 | :winter | 6 | 3
+  city    | "City"    | 6 | 7 | :summer | 9 | 0
+}
+
+pub const last_number = 9999
+pub type Number = Int where 1 <= it <= last_number
+
+// Names one puzzle, which is the same for everyone.
+pub data TownId { level: Level, number: Number }
