@@ -1,0 +1,80 @@
+// A puzzle, and a player's plan for it.
+import ./clue { Clue }
+import ./deduction { Deduction, deduce, is_narrower }
+import ./grid { Plot, Side, plots }
+import ./plan { Plan, Range, allows, exactly, is_settled, tallest_town }
+import ./puzzle { Puzzle, explains }
+
+pub type Game { pub readonly puzzle: Puzzle, pub readonly plan: Plan }
+  claim @plan.side == @puzzle.evidence.side()
+  // A given height never changes, and no range goes above the town's limit.
+  claim every plot: Plot {
+    if plot.is_within(@plan.side) { @puzzle.evidence.starting_range(plot).covers(@plan.at(plot)) }
+  }
+
+pub fn Game.new(take puzzle: Puzzle) -> Game {
+  Game { plan: puzzle.evidence.starting_plan(), puzzle }
+}
+
+// Takes up a game from its ranges, in reading order. Any that don't suit the puzzle are left out.
+pub fn Game.resumed(take puzzle: Puzzle, ranges: [Range]) -> Game {
+  var game = Game(puzzle)
+  for index, plot in plots(game.side()) { game.set(plot, ranges.get(index) else break) }
+  game
+}
+
+pub fn Game.ranges(self) -> List<Range> { plots(@side()).map(plot => @plan.at(plot)) }
+
+pub fn Game.side(self) -> Side { @plan.side }
+
+// Does nothing if the plot's height is given, or the range goes above the limit.
+pub fn Game.set(edit self, plot: Plot, range: Range) {
+  spec is_allowed = (old @puzzle).evidence.starting_range(plot).covers(range)
+  claim every other: Plot {
+    @plan.at(other) == if other == plot and is_allowed { range } else { (old @plan).at(other) }
+  }
+
+  if @puzzle.evidence.starting_range(plot).covers(range) { @plan.set(plot, range) }
+}
+
+pub fn Game.settled_count(self) -> Size { @ranges().count(range => range.is_settled()) }
+
+pub fn Game.broken_clues(self) -> List<Clue> {
+  // A player who has made no mistake is never shown a broken mark.
+  claim if allows(@plan, @puzzle.answer) { result.is_empty() }
+
+  @puzzle.evidence.clues.filter(clue => clue.verdict(@plan) == :broken)
+}
+
+pub fn Game.is_won(self) -> Bool {
+  claim result == every plot: Plot {
+    if plot.is_within(@side()) { @plan.at(plot) == exactly(@puzzle.answer.at(plot)) }
+  }
+
+  if not is_settled(@plan) { return false }
+  spec built = tallest_town(@plan)
+  prove allows(@plan, built)
+  prove if @broken_clues().is_empty() { explains(built, @puzzle.evidence) }
+  @broken_clues().is_empty()
+}
+
+pub type Hint = mistake(Plot) | step(Deduction)
+
+// Points out a range that has lost its true height, or else offers the next deduction.
+pub fn Game.hint(self) -> Hint? {
+  claim (result is some(:mistake(_))) == not allows(@plan, @puzzle.answer)
+  claim if result is some(:mistake(plot)) { not @plan.at(plot).has(@puzzle.answer.at(plot)) }
+
+  // A hint always narrows a range, and never leads away from the answer.
+  claim if result is some(:step(found)) {
+    is_narrower(found.range, @plan.at(found.plot))
+      and found.range.has(@puzzle.answer.at(found.plot))
+  }
+
+  wrong = plots(@side()).first_where(plot => not @plan.at(plot).has(@puzzle.answer.at(plot)))
+  if wrong is some(plot) { return :mistake(plot) }
+
+  // The step that leaves the narrowest range is the most useful one.
+  steps = @puzzle.evidence.clues.filter_map(clue => deduce(@plan, clue))
+  :step(try steps.min_by(step => step.range.high - step.range.low))
+}
