@@ -1,0 +1,33 @@
+import test_tabs { css, open_tab }
+import ./playing { build, cell }
+
+with test_tabs
+
+test "each plot shows its marks from all three sketches" {
+  tab = open_tab("/")
+  expect tab.name_of(cell("B3")) == "B3: 1–5, morning shaded, noon sunny, evening sunny"
+  expect tab.name_of(cell("B2")) == "B2: 5, given, noon sunny"
+  expect tab.count(css(".cell .mark-sunny")) == 5 and tab.count(css(".cell .mark-shaded")) == 4
+}
+
+test "the plots toward the sun show how much taller they can be" {
+  tab = open_tab("/")
+  tab.click(cell("C3"))
+  expect tab.texts(css("#plot-0-2 .headroom")) == ["+2"]
+  expect tab.texts(css(".headroom")) == ["+2", "+1"]
+}
+
+test "a mark is ringed while the plan contradicts it" {
+  tab = open_tab("/")
+  build(tab, "C2=3")
+  expect tab.count(css("#plot-2-1 .broken")) == 1 and tab.count(css(".cell .broken")) == 1
+  build(tab, "C2=4")
+  expect tab.count(css(".cell .broken")) == 0
+}
+
+test "the arrow keys move the selection, and stop at the edge" {
+  tab = open_tab("/")
+  tab.click(cell("A1"))
+  for key in ["up", "left", "right", "down", "right", "right"] { tab.press(key) }
+  expect tab.is_focused(cell("C2")) and tab.attribute(cell("C2"), "aria-pressed") == "true"
+}

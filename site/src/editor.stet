@@ -1,0 +1,74 @@
+// The controls that set the selected tower's height, or narrow its range.
+import widgets/range_slider
+import ./rules/grid { Plot }
+import ./rules/plan { Range, exactly }
+import ./session
+
+pub view Editor() {
+  live plot = session.selected
+  live range = session.current.plan.at(@plot)
+
+  <div class="editor">
+    if session.evidence.is_given(@plot) {
+      <h3>"{@plot.name()} has {floors(@range)}"</h3>
+      <p class="muted">"The sketches can't pin this height down, so it's given."</p>
+    } else {
+      <Controls key={@plot} plot={@plot} range={@range}/>
+    }
+  </div>
+}
+
+view Controls(plot: Plot, range: Range) {
+  // The thumbs run ahead of the plan while they're dragged, so that a drag is one change.
+  var thumbs = range_slider.Range { low: range.low, high: range.high }
+  live shown = Range { low: @thumbs.low, high: @thumbs.high }
+  live tallest = session.evidence.tallest
+
+  task follow_plan {
+    restart on range
+
+    @thumbs = range_slider.Range { low: range.low, high: range.high }
+  }
+
+  <div class="row">
+    <h3>"{plot.name()} has {floors(@shown)}"</h3>
+    <button
+      class="ghost small end"
+      disabled={range == session.evidence.starting_range(plot)}
+      on.click={session.reopen(plot)}
+    >
+      "Erase"
+    </button>
+  </div>
+  <div class="scale" style.--count={@tallest}>
+    for height in 1..=@tallest {
+      <button
+        class="plain floor"
+        class.possible={@shown.has(height)}
+        aria-label="Exactly {height}"
+        aria-pressed={@shown == exactly(height)}
+        on.click={session.set_range(plot, exactly(height))}
+      >
+        "{height}"
+      </button>
+    }
+    <range_slider.Slider
+      class="thumbs"
+      aria-label="Range of heights"
+      low_label="At least"
+      high_label="At most"
+      min={1}
+      max={@tallest}
+      value={edit @thumbs}
+      on.change={session.set_range(plot, @shown)}
+    />
+  </div>
+}
+
+fn floors(range: Range) -> Text {
+  if range.is_settled() {
+    range.low.with_noun("floor", "floors")
+  } else {
+    "{range.low} to {range.high} floors"
+  }
+}

@@ -1,0 +1,23 @@
+// Steps and questions that the page tests share. They mostly play the first hamlet:
+//
+//       A  B  C       morning: B3 shaded, C2 sunny, C3 shaded
+//    1  4  5 (1)      noon:    A2 shaded, B2 sunny, B3 sunny, C3 sunny
+//    2  1 (5) 4       evening: A1 shaded, B3 sunny
+//    3  5  3  2       The heights in parentheses are given.
+import test_tabs { BrowserTab, css }
+
+pub const fresh_hamlet = "1–5 1–5 1 1–5 5 1–5 1–5 1–5 1–5"
+
+pub fn cell(name: Str) -> Text { css(".cell[aria-label^='{name}']") }
+
+pub fn heights(tab: BrowserTab) -> Text { tab.texts(css(".cell .height")).join(" ") }
+
+// Settles some towers, as in "A1=4 B1=5".
+pub fn build(tab: BrowserTab, towers: Str) {
+  for tower in towers.words() {
+    tab.click(cell(tower[..2]))
+    tab.click("Exactly {tower[3..]}")
+  }
+}
+
+pub fn solve_hamlet(tab: BrowserTab) { build(tab, "A1=4 B1=5 A2=1 C2=4 A3=5 B3=3 C3=2") }
