@@ -12,6 +12,7 @@
   --font-heading: "Iowan Old Style", "Palatino Linotype", Palatino, "Book Antiqua", "Liberation Serif", serif;
 }
 
-body { background: var(--night); }
+html, body { background: var(--night); }
 h1, h2, h3, p { margin: 0; }
 input[type="range"] { accent-color: var(--gold); }
+canvas { display: block; width: 100%; height: auto; }

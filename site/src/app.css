@@ -8,3 +8,4 @@ main { display: grid; grid-template-columns: minmax(0, 1fr) minmax(0, 1fr); gap:
 
 .desk { display: flex; flex-direction: column; gap: 12px; padding: 12px 16px 16px; border-radius: 14px; background: var(--panel); }
 .worktop { display: grid; grid-template-columns: minmax(0, 8fr) minmax(0, 5fr); gap: 16px; }
+.evidence { display: grid; gap: 10px; align-content: start; }

@@ -2,11 +2,15 @@
 import ./board { Board }
 import ./editor { Editor }
 import ./session
+import ./sketches { Sketches }
 
 view Page() {
   <div class="page dark">
     <header><h1>"Shadows Across the Square"</h1></header>
-    <main><Desk/></main>
+    <main>
+      <section class="evidence" aria-label="The model and the sketches"><Sketches/></section>
+      <Desk/>
+    </main>
   </div>
 }
 

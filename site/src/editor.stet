@@ -3,6 +3,7 @@ import widgets/range_slider
 import ./rules/grid { Plot }
 import ./rules/plan { Range, exactly }
 import ./session
+import ./wording { floors_in }
 
 pub view Editor() {
   live plot = session.selected
@@ -10,7 +11,7 @@ pub view Editor() {
 
   <div class="editor">
     if session.evidence.is_given(@plot) {
-      <h3>"{@plot.name()} has {floors(@range)}"</h3>
+      <h3>"{@plot.name()} has {floors_in(@range)}"</h3>
       <p class="muted">"The sketches can't pin this height down, so it's given."</p>
     } else {
       <Controls key={@plot} plot={@plot} range={@range}/>
@@ -31,7 +32,7 @@ view Controls(plot: Plot, range: Range) {
   }
 
   <div class="row">
-    <h3>"{plot.name()} has {floors(@shown)}"</h3>
+    <h3>"{plot.name()} has {floors_in(@shown)}"</h3>
     <button
       class="ghost small end"
       disabled={range == session.evidence.starting_range(plot)}
@@ -63,12 +64,4 @@ view Controls(plot: Plot, range: Range) {
       on.change={session.set_range(plot, @shown)}
     />
   </div>
-}
-
-fn floors(range: Range) -> Text {
-  if range.is_settled() {
-    range.low.with_noun("floor", "floors")
-  } else {
-    "{range.low} to {range.high} floors"
-  }
 }

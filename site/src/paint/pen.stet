@@ -1,0 +1,66 @@
+// A few plain ways to draw on a canvas.
+import browser
+import math { tau }
+
+pub data Point { x: F64, y: F64 }
+
+pub fn point(x: F64, y: F64) -> Point { Point { x, y } }
+
+pub fn Point.moved(self, across: F64, down: F64) -> Point { point(@x + across, @y + down) }
+
+pub fn rectangle(corner: Point, width: F64, height: F64) -> List<Point> {
+  [corner, corner.moved(width, 0.0), corner.moved(width, height), corner.moved(0.0, height)]
+}
+
+// A number from 0 to 1 that looks random, and is the same at every repaint.
+pub fn scatter(seed: Int) -> F64 {
+  ((F64(seed) * 12.9898 + 4.1).sin() * 43758.5453).floor_mod(1.0)
+}
+
+pub data Pen { context: CanvasRenderingContext2D }
+
+pub fn Pen.fill(self, corners: [Point], color: Str) {
+  @follow(corners)
+  @context.fill_style = color
+  @context.fill()
+}
+
+pub fn Pen.line(self, points: [Point], color: Str, width: F64 = 1.0) {
+  @follow(points)
+  @stroke(color, width)
+}
+
+pub fn Pen.outline(self, corners: [Point], color: Str, width: F64 = 1.0) {
+  @follow(corners)
+  @context.close_path()
+  @stroke(color, width)
+}
+
+pub fn Pen.disc(self, center: Point, radius: F64, color: Str, rim: Str? = none) {
+  @context.begin_path()
+  @context.arc(center.x, center.y, radius, 0, tau)
+  @context.fill_style = color
+  @context.fill()
+  if rim is some(rim_color) { @stroke(rim_color, 1.3) }
+}
+
+pub fn Pen.write(self, text: Str, center: Point, size: F64, color: Str) {
+  @context.font = "600 {size}px system-ui, sans-serif"
+  @context.text_align = :center
+  @context.text_baseline = :middle
+  @context.fill_style = color
+  @context.fill_text(text, center.x, center.y)
+}
+
+fn Pen.follow(self, points: [Point]) {
+  @context.begin_path()
+  for it in points { @context.line_to(it.x, it.y) }
+}
+
+fn Pen.stroke(self, color: Str, width: F64) {
+  @context.stroke_style = color
+  @context.line_width = width
+  @context.line_cap = :round
+  @context.line_join = :round
+  @context.stroke()
+}

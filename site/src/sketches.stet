@@ -1,0 +1,45 @@
+// The three sketches. Each is a button that moves the sun to its hour.
+import ./drawing { Drawing }
+import ./paint/sketch { Sketch }
+import ./rules/clue { Hour }
+import ./session
+import ./wording
+
+pub view Sketches() {
+  <div class="sketches">
+    for hour in Hour.all { <Card hour={hour}/> }
+  </div>
+}
+
+view Card(hour: Hour) {
+  live sun = session.town.level.season.sun_of(hour)
+  live plan = session.current.plan
+  live clues = session.evidence.clues.filter(it => it.hour == hour)
+  live met = @clues.count(it => it.verdict(@plan) == :met)
+  live broken = @clues.count(it => it.verdict(@plan) == :broken)
+
+  <button
+    id="sketch-{hour.name}"
+    class="plain sketch"
+    aria-pressed={session.hour == hour}
+    on.click={session.show_hour(hour)}
+  >
+    <span class="heading">
+      <strong>{hour.title}</strong>
+      <span class="score" class.failing={@broken > 0} class.complete={@met == @clues.size}>
+        if @broken > 0 { "{@broken} broken" } else { "{@met} of {@clues.size} met" }
+      </span>
+    </span>
+    <Drawing
+      picture={:sketch(Sketch {
+        sun: @sun,
+        clues: @clues,
+        plan: @plan,
+        selected: session.selected,
+      })}
+      aria-label={@clues.map(it => "{it.roof.name()} {it.light.name}").sorted().join(", ")}
+    />
+    <span class="caption">"Sun in the {wording.direction(@sun)}"</span>
+    <span class="caption">{wording.slope(@sun)}</span>
+  </button>
+}

@@ -1,0 +1,22 @@
+// Puts the rules' facts into words.
+import ./rules/plan { Range }
+import ./rules/sun { Sun, unit }
+
+pub fn floors(count: Int) -> Text { count.with_noun("floor", "floors") }
+
+pub fn floors_in(range: Range) -> Text {
+  if range.is_settled() { floors(range.low) } else { "{range.low} to {range.high} floors" }
+}
+
+pub fn direction(sun: Sun) -> Text {
+  north_or_south = if sun.down < 0 { "south" } else if sun.down > 0 { "north" } else { "" }
+  east_or_west = if sun.across < 0 { "east" } else if sun.across > 0 { "west" } else { "" }
+  "{north_or_south}{east_or_west}"
+}
+
+// The slope in its lowest terms, as in "3 floors per 2 plots".
+pub fn slope(sun: Sun) -> Text {
+  var run = 1
+  while run * sun.rise % unit != 0 { run += 1 }
+  "{floors(run * sun.rise / unit)} per {if run == 1 { "plot" } else { "{run} plots" }}"
+}
