@@ -3,12 +3,15 @@ import ./board { Board }
 import ./editor { Editor }
 import ./session
 import ./sketches { Sketches }
+import ./stage { Stage }
 
 view Page() {
   <div class="page dark">
     <header><h1>"Shadows Across the Square"</h1></header>
     <main>
-      <section class="evidence" aria-label="The model and the sketches"><Sketches/></section>
+      <section class="evidence" aria-label="The model and the sketches">
+        <Stage/><Sketches/>
+      </section>
       <Desk/>
     </main>
   </div>

@@ -1,11 +1,14 @@
 import browser
+import ./paint/camera
+import ./paint/model
 import ./paint/pen { Pen }
+import ./paint/scene { Scene }
 import ./paint/sketch { Sketch }
 
 // The canvas has this many pixels across each unit of a picture, to be sharp on a dense screen.
 const density = 2.0
 
-pub type Picture = sketch(Sketch)
+pub type Picture = sketch(Sketch) | model(Scene)
 
 // A canvas that's painted again whenever its picture changes. The styles scale it to fit.
 pub view Drawing(picture: Picture, ...canvas) {
@@ -33,11 +36,13 @@ pub view Drawing(picture: Picture, ...canvas) {
 fn size_of(picture: Picture) -> (F64, F64) {
   match picture {
     :sketch(_) => sketch.size
+    :model(_) => camera.size
   }
 }
 
 fn paint(pen: Pen, picture: Picture) {
   match picture {
     :sketch(it) => sketch.paint(pen, it)
+    :model(it) => model.paint(pen, it)
   }
 }

@@ -21,7 +21,9 @@ pub live ray = @town.level.season.sun_of(@hour).crossings(@selected, @current.si
 
 pub fn select(plot: Plot) { @selected = plot }
 
-pub fn show_hour(shown: Hour) { @time = time_of(shown) }
+pub fn move_sun(to: Time) { @time = to }
+
+pub fn show_hour(shown: Hour) { move_sun(time_of(shown)) }
 
 pub fn set_range(plot: Plot, range: Range) { @current.set(plot, range) }
 

@@ -1,4 +1,5 @@
 // Puts the rules' facts into words.
+import ./rules/day { Time }
 import ./rules/plan { Range }
 import ./rules/sun { Sun, unit }
 
@@ -19,4 +20,16 @@ pub fn slope(sun: Sun) -> Text {
   var run = 1
   while run * sun.rise % unit != 0 { run += 1 }
   "{floors(run * sun.rise / unit)} per {if run == 1 { "plot" } else { "{run} plots" }}"
+}
+
+pub table time_of_day(time: Time) -> Str {
+  0..=2   => "Dawn"
+  3..=5   => "Early morning"
+  6       => "Morning"
+  7..=17  => "Late morning"
+  18      => "Noon"
+  19..=29 => "Afternoon"
+  30      => "Evening"
+  31..=33 => "Sunset"
+  else    => "Dusk"
 }

@@ -8,6 +8,18 @@ pub fn point(x: F64, y: F64) -> Point { Point { x, y } }
 
 pub fn Point.moved(self, across: F64, down: F64) -> Point { point(@x + across, @y + down) }
 
+pub fn Point.scaled(self, factor: F64) -> Point { point(@x * factor, @y * factor) }
+
+pub fn Point.dot(self, other: Point) -> F64 { @x * other.x + @y * other.y }
+
+pub fn Point.toward(self, other: Point, share: F64) -> Point {
+  @moved((other.x - @x) * share, (other.y - @y) * share)
+}
+
+pub fn square(center: Point, width: F64) -> List<Point> {
+  rectangle(center.moved(-width / 2.0, -width / 2.0), width, width)
+}
+
 pub fn rectangle(corner: Point, width: F64, height: F64) -> List<Point> {
   [corner, corner.moved(width, 0.0), corner.moved(width, height), corner.moved(0.0, height)]
 }

@@ -1,0 +1,96 @@
+// What the model shows at one instant. The roofs' light comes straight from the rules, and only the
+// scenery is worked out in fractions.
+import ../rules/clue { Verdict }
+import ../rules/day { Season, Time, dusk, hour_at }
+import ../rules/game { Game }
+import ../rules/grid { Plot, plots }
+import ../rules/plan { certain_light }
+import ../rules/sun { Light, unit }
+import ./camera { Angle, Camera }
+import ./daylight { Daylight }
+import ./pen { Point, point, square }
+
+pub const tower_width = 0.66
+
+// A tower is built up to `low`, and has scaffolding from there to `high`. Other towers' shadows
+// climb its walls as far as `shadow_line`.
+pub data Tower {
+  plot: Plot,
+  place: Point,
+  low: F64,
+  high: F64,
+  shadow_line: F64,
+  light: Light?,
+  mark: (Light, Verdict)?,
+  is_settled: Bool,
+  is_narrowed: Bool,
+  is_selected: Bool,
+}
+
+pub fn Tower.footprint(self) -> List<Point> { square(@place, tower_width) }
+
+// With each `stride` over the ground, a ray climbs `rise` floors.
+pub data Beam { stride: Point, rise: F64 }
+
+pub fn Beam.direction(self) -> Point { @stride.scaled(1.0 / @stride.x.hypot(@stride.y)) }
+
+// The towers are in the order that they're painted, from the back to the front.
+pub data Scene {
+  camera: Camera,
+  season: Season,
+  daylight: Daylight,
+  beam: Beam,
+  towers: List<Tower>,
+}
+
+pub fn Scene.new(game: Game, season: Season, time: Time, selected: Plot) -> Scene {
+  view_from = Camera(game.side(), game.puzzle.evidence.tallest, Angle {})
+  sun = season.sun_at(time)
+  towers = plots(game.side()).map(plot => {
+    range = game.plan.at(plot)
+    shadows = sun.crossings(plot, game.side()).map(it => game.plan.at(it.plot).low - it.headroom)
+    Tower {
+      plot,
+      place: view_from.place_of(plot),
+      low: F64(range.low),
+      high: F64(range.high),
+      shadow_line: F64(max(shadows.max() else 0, 0)),
+      light: certain_light(game.plan, plot, sun),
+      mark: mark_on(game, plot, time),
+      is_settled: range.is_settled(),
+      is_narrowed: range != game.puzzle.evidence.starting_range(plot),
+      is_selected: plot == selected,
+    }
+  })
+
+  Scene {
+    camera: view_from,
+    season,
+    daylight: daylight.at(F64(time)),
+    beam: beam_at(season, time),
+    towers: towers.sorted_by(it => view_from.turned(it.place).y),
+  }
+}
+
+fn mark_on(game: Game, roof: Plot, time: Time) -> (Light, Verdict)? {
+  mark = try game.puzzle.evidence.mark_on(roof, try hour_at(time))
+  (mark.light, mark.verdict(game.plan))
+}
+
+fn beam_at(season: Season, time: Time) -> Beam {
+  sun = season.sun_at(time)
+  stride = point(F64(sun.across), F64(sun.down)).scaled(1.0 / F64(unit))
+  Beam { stride, rise: F64(sun.rise) / F64(unit) }
+}
+
+pub data Wall { from: Point, to: Point, outward: Point }
+
+pub fn Scene.visible_walls(self, tower: Tower) -> List<Wall> {
+  corners = tower.footprint()
+  walls = List.filled_by(corners.size, index => {
+    (from, to) = (corners[index], corners[(index + 1) % corners.size])
+    Wall { from, to, outward: point(to.y - from.y, from.x - to.x).scaled(1.0 / tower_width) }
+  })
+
+  walls.filter(wall => @camera.turned(wall.outward).y > 0.0)
+}
