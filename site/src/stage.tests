@@ -45,3 +45,14 @@ test "a tower is drawn at its height, and its roof follows the sun" {
   tab.click(css("#sketch-noon"))
   expect tab.value("Sun") == "18" and roof_color(tab, "C3", 2.0) == "gold"
 }
+
+test "a tower's shadow crosses the lawn on the side away from the sun" {
+  tab = open_tab("/")
+  tab.type("Sun", "18")
+  view_from = Camera(3, 5, Angle {})
+  spot = view_from.project(view_from.place_of(plot("A3")).moved(0.25, 0.95), 0.0)
+  at = spot.scaled(tab.bounding_box(css("#model")).width / camera.size.0)
+  before = tab.color_at(css("#model"), at.x, at.y)
+  playing.build(tab, "A3=5")
+  expect tab.color_at(css("#model"), at.x, at.y).g < before.g - 40
+}

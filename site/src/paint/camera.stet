@@ -2,11 +2,11 @@
 import ../rules/grid { Height, Plot, Side }
 import ./pen { Point, point }
 
-pub const size = (640.0, 440.0)
+pub const size = (640.0, 464.0)
 
 const floor_height = 0.3
 const plinth_room = 30.0
-const sky_room = 58.0
+const sky_room = 52.0
 
 // `turn` goes round the town, and `tilt` up from the horizon. Both are in radians.
 pub data Angle { turn: F64 = 0.42, tilt: F64 = 0.62 }

@@ -64,6 +64,20 @@ pub fn Pen.write(self, text: Str, center: Point, size: F64, color: Str) {
   @context.fill_text(text, center.x, center.y)
 }
 
+// Keeps what `paint` draws inside these shapes, which all have to wind the same way.
+pub fn Pen.within(self, shapes: [List<Point>], paint: fn()) {
+  @context.save()
+  @context.begin_path()
+  for shape in shapes {
+    @context.move_to(shape[0].x, shape[0].y)
+    for it in shape { @context.line_to(it.x, it.y) }
+  }
+
+  @context.clip()
+  paint()
+  @context.restore()
+}
+
 fn Pen.follow(self, points: [Point]) {
   @context.begin_path()
   for it in points { @context.line_to(it.x, it.y) }

@@ -85,12 +85,14 @@ fn beam_at(season: Season, time: Time) -> Beam {
 
 pub data Wall { from: Point, to: Point, outward: Point }
 
-pub fn Scene.visible_walls(self, tower: Tower) -> List<Wall> {
-  corners = tower.footprint()
-  walls = List.filled_by(corners.size, index => {
+pub fn Tower.walls(self) -> List<Wall> {
+  corners = @footprint()
+  List.filled_by(corners.size, index => {
     (from, to) = (corners[index], corners[(index + 1) % corners.size])
     Wall { from, to, outward: point(to.y - from.y, from.x - to.x).scaled(1.0 / tower_width) }
   })
+}
 
-  walls.filter(wall => @camera.turned(wall.outward).y > 0.0)
+pub fn Scene.visible_walls(self, tower: Tower) -> List<Wall> {
+  tower.walls().filter(wall => @camera.turned(wall.outward).y > 0.0)
 }

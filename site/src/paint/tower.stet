@@ -26,14 +26,14 @@ fn paint_wall(pen: Pen, scene: Scene, tower: Tower, wall: Wall) {
   facing = wall.outward.dot(scene.beam.direction())
 
   // Even in the shade, walls differ a little, so that the corners show.
-  glow = 0.2 - 0.22 * scene.camera.turned(wall.outward).x.abs()
+  glow = 0.34 - 0.28 * scene.camera.turned(wall.outward).x.abs()
   pen.fill(
     scene.camera.upright(wall.from, wall.to, 0.0, tower.low),
     scene.daylight.on(surface, glow),
   )
   if facing > 0.0 and tower.shadow_line < tower.low {
     sunlit = scene.camera.upright(wall.from, wall.to, tower.shadow_line, tower.low)
-    pen.fill(sunlit, scene.daylight.on(surface, 0.45 + 0.55 * facing))
+    pen.fill(sunlit, scene.daylight.on(surface, 0.6 + 0.4 * facing))
   }
 
   for floor in 0..(tower.low + 0.2).to_int_clamped() {
@@ -96,10 +96,11 @@ fn paint_scaffolding(pen: Pen, scene: Scene, tower: Tower) {
 
 // A pin carries the sketch's mark, to be compared with the roof that it stands on.
 fn paint_pin(pen: Pen, foot: Point, scale: F64, light: Light, verdict: Verdict) {
-  radius = 3.5 + 0.05 * scale
-  head = foot.moved(0.0, -2.6 * radius)
+  radius = 2.6 + 0.045 * scale
+  head = foot.moved(0.0, -3.0 * radius)
   pen.line([foot, head], "#2a2340", width: 1.5)
-  if verdict == :broken { pen.disc(head, 1.75 * radius, "#f0382c", rim: "white") }
+  backing = if verdict == :broken { "#f0382c" } else { "#fffdf6" }
+  pen.disc(head, 1.6 * radius, backing, rim: "#2a234080")
   match light {
     :sunny => pen.disc(head, radius, "#ffc857", rim: "#6b4410")
     :shaded => {
