@@ -16,3 +16,6 @@ html, body { background: var(--night); }
 h1, h2, h3, p { margin: 0; }
 input[type="range"] { accent-color: var(--gold); }
 canvas { display: block; width: 100%; height: auto; }
+
+/* A finger turns the model by moving sideways, and can still scroll the page. */
+#model { cursor: grab; touch-action: pan-y; }

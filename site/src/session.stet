@@ -13,11 +13,12 @@ pub var selected = Plot { column: 1, row: 2 }
 pub var time: Time = time_of(:morning)
 
 pub live evidence = @current.puzzle.evidence
+pub live season = @town.level.season
 pub live hour = nearest_hour(@time)
 pub live is_won = @current.is_won()
 
 // The plots between the selected roof and the sun of the nearest sketch.
-pub live ray = @town.level.season.sun_of(@hour).crossings(@selected, @current.side())
+pub live ray = @season.sun_of(@hour).crossings(@selected, @current.side())
 
 pub fn select(plot: Plot) { @selected = plot }
 

@@ -12,7 +12,7 @@ pub view Sketches() {
 }
 
 view Card(hour: Hour) {
-  live sun = session.town.level.season.sun_of(hour)
+  live sun = session.season.sun_of(hour)
   live plan = session.current.plan
   live clues = session.evidence.clues.filter(it => it.hour == hour)
   live met = @clues.count(it => it.verdict(@plan) == :met)

@@ -1,21 +1,21 @@
 // The model, and the slider that moves its sun.
-import ./drawing { Drawing }
-import ./paint/scene { Scene }
+import ./model_view { Model }
 import ./rules/clue { Hour }
 import ./rules/day { dusk }
+import ./rules/grid { plots }
+import ./rules/plan { certain_light }
 import ./rules/sun { Light }
 import ./session
 import ./wording
 
-live shown = Scene(session.current, session.town.level.season, session.time, session.selected)
+live sun_now = session.season.sun_at(session.time)
+
+live lights =
+  plots(session.current.side()).map(roof => certain_light(session.current.plan, roof, @sun_now))
 
 pub view Stage() {
   <div class="stage">
-    <Drawing
-      id="model"
-      picture={:model(@shown)}
-      aria-label="A model of the town, built from your plan"
-    />
+    <Model/>
     <ul class="legend" aria-label="Roofs in the model">
       <li class="sunny">"{roof_count(:sunny)} sunny"</li>
       <li class="shaded">"{roof_count(:shaded)} shaded"</li>
@@ -40,4 +40,4 @@ pub view Stage() {
   </div>
 }
 
-fn roof_count(light: Light?) -> Size { @shown.towers.count(tower => tower.light == light) }
+fn roof_count(light: Light?) -> Size { @lights.count(it => it == light) }

@@ -1,4 +1,5 @@
 // Projects the model onto the canvas. On the ground, a unit is a plot, from the town's middle.
+import math { tau }
 import ../rules/grid { Height, Plot, Side }
 import ./pen { Point, point }
 
@@ -10,6 +11,12 @@ const sky_room = 52.0
 
 // `turn` goes round the town, and `tilt` up from the horizon. Both are in radians.
 pub data Angle { turn: F64 = 0.42, tilt: F64 = 0.62 }
+
+// Follows a drag of so many pixels.
+pub fn Angle.follow(edit self, across: F64, down: F64) {
+  @turn = (@turn + across / 130.0).floor_mod(tau)
+  @tilt = (@tilt + down / 200.0).clamp(0.35, 1.35)
+}
 
 pub type Camera { pub readonly side: Side, pub readonly scale: F64, angle: Angle, center: Point }
 

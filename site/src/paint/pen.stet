@@ -24,6 +24,16 @@ pub fn rectangle(corner: Point, width: F64, height: F64) -> List<Point> {
   [corner, corner.moved(width, 0.0), corner.moved(width, height), corner.moved(0.0, height)]
 }
 
+// Whether a spot is inside a convex shape, which puts it on the same side of every edge.
+pub fn is_inside(spot: Point, corners: [Point]) -> Bool {
+  sides = List.filled_by(corners.size, index => {
+    (from, to) = (corners[index], corners[(index + 1) % corners.size])
+    (to.x - from.x) * (spot.y - from.y) - (to.y - from.y) * (spot.x - from.x)
+  })
+
+  sides.all(it => it > 0.0) or sides.all(it => it < 0.0)
+}
+
 // A number from 0 to 1 that looks random, and is the same at every repaint.
 pub fn scatter(seed: Int) -> F64 {
   ((F64(seed) * 12.9898 + 4.1).sin() * 43758.5453).floor_mod(1.0)

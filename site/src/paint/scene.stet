@@ -7,8 +7,10 @@ import ../rules/grid { Plot, plots }
 import ../rules/plan { certain_light }
 import ../rules/sun { Light, unit }
 import ./camera { Angle, Camera }
+import ./color { between }
 import ./daylight { Daylight }
-import ./pen { Point, point, square }
+import ./pen { Point, is_inside, point, square }
+import ./pose { Pose }
 
 pub const tower_width = 0.66
 
@@ -43,8 +45,9 @@ pub data Scene {
   towers: List<Tower>,
 }
 
-pub fn Scene.new(game: Game, season: Season, time: Time, selected: Plot) -> Scene {
-  view_from = Camera(game.side(), game.puzzle.evidence.tallest, Angle {})
+pub fn Scene.new(game: Game, season: Season, selected: Plot, now: Pose, angle: Angle) -> Scene {
+  view_from = Camera(game.side(), game.puzzle.evidence.tallest, angle)
+  time = now.whole_time()
   sun = season.sun_at(time)
   towers = plots(game.side()).map(plot => {
     range = game.plan.at(plot)
@@ -52,8 +55,8 @@ pub fn Scene.new(game: Game, season: Season, time: Time, selected: Plot) -> Scen
     Tower {
       plot,
       place: view_from.place_of(plot),
-      low: F64(range.low),
-      high: F64(range.high),
+      low: now.extents.at(plot).low,
+      high: now.extents.at(plot).high,
       shadow_line: F64(max(shadows.max() else 0, 0)),
       light: certain_light(game.plan, plot, sun),
       mark: mark_on(game, plot, time),
@@ -66,8 +69,8 @@ pub fn Scene.new(game: Game, season: Season, time: Time, selected: Plot) -> Scen
   Scene {
     camera: view_from,
     season,
-    daylight: daylight.at(F64(time)),
-    beam: beam_at(season, time),
+    daylight: daylight.at(now.time),
+    beam: gliding_beam(season, now.time),
     towers: towers.sorted_by(it => view_from.turned(it.place).y),
   }
 }
@@ -75,6 +78,15 @@ pub fn Scene.new(game: Game, season: Season, time: Time, selected: Plot) -> Scen
 fn mark_on(game: Game, roof: Plot, time: Time) -> (Light, Verdict)? {
   mark = try game.puzzle.evidence.mark_on(roof, try hour_at(time))
   (mark.light, mark.verdict(game.plan))
+}
+
+fn gliding_beam(season: Season, time: F64) -> Beam {
+  whole = time.floor().to_int_clamped(0, dusk - 1)
+  (before, after, share) = (beam_at(season, whole), beam_at(season, whole + 1), time - F64(whole))
+  Beam {
+    stride: before.stride.toward(after.stride, share),
+    rise: between(before.rise, after.rise, share),
+  }
 }
 
 fn beam_at(season: Season, time: Time) -> Beam {
@@ -95,4 +107,15 @@ pub fn Tower.walls(self) -> List<Wall> {
 
 pub fn Scene.visible_walls(self, tower: Tower) -> List<Wall> {
   tower.walls().filter(wall => @camera.turned(wall.outward).y > 0.0)
+}
+
+// The frontmost tower that's drawn at a spot on the canvas.
+pub fn Scene.tower_under(self, spot: Point) -> Plot? {
+  found = try @towers.last_where(tower => {
+    walls = @visible_walls(tower).map(wall => @camera.upright(wall.from, wall.to, 0.0, tower.low))
+    is_inside(spot, @camera.flat(tower.footprint(), tower.low))
+      or walls.any(it => is_inside(spot, it))
+  })
+
+  found.plot
 }

@@ -1,0 +1,52 @@
+// The model as something to handle. It grows with the plan, turns when it's dragged, and selects
+// the tower that's tapped.
+import extra/gestures
+import ./drawing { Drawing }
+import ./paint/camera { Angle }
+import ./paint/pen { point }
+import ./paint/pose { Pose }
+import ./paint/scene { Scene }
+import ./session
+
+var angle = Angle {}
+var pointers = gestures.Pointers.new()
+var now = Pose.empty(session.current.side())
+
+live goal = Pose.at_rest(session.current.plan, session.time)
+live shown = Scene(session.current, session.season, session.selected, @now, @angle)
+
+task glide {
+  run while @now != @goal
+
+  var last_frame = await Window.next_frame()
+  loop {
+    frame = await Window.next_frame()
+    is_instant = Window.matches_media("(prefers-reduced-motion: reduce)")
+    @now = if is_instant { @goal } else { @now.nearer(@goal, (frame - last_frame) / 1000.0) }
+    last_frame = frame
+  }
+}
+
+pub view Model() {
+  <Drawing
+    id="model"
+    picture={:model(@shown)}
+    aria-label="A model of the town, built from your plan"
+    on.pointerdown={@pointers.press(event)}
+    on.pointermove={
+      if @pointers.move(event) is some(motion) { @angle.follow(motion.dx, motion.dy) }
+    }
+    on.pointerup={if @pointers.lift(event) { select_under(event) }}
+    on.pointercancel={@pointers.cancel(event)}
+  />
+  if @angle == (Angle {}) {
+    <span class="corner">"Drag to turn"</span>
+  } else {
+    <button class="plain corner" on.click={@angle = Angle {}}>"Reset the view"</button>
+  }
+}
+
+fn select_under(event: PointerEvent) {
+  spot = point(event.x, event.y).scaled(camera.size.0 / event.width)
+  if @shown.tower_under(spot) is some(plot) { session.select(plot) }
+}

@@ -1,0 +1,91 @@
+import test_tabs { BrowserTab, TestColor, css, open_tab, wait }
+import ./paint/camera { Camera }
+import ./paint/pen { Point }
+import ./playing { build, cell }
+import ./rules/helpers { plot }
+
+const model = css("#model")
+
+// Where a spot over a hamlet's plot is on the screen. It's off center, to be clear of any pin.
+fn spot_on(tab: BrowserTab, roof: Str, height: F64, north: F64 = 0.15) -> Point {
+  view_from = Camera(3, 5, Angle {})
+  spot = view_from.project(view_from.place_of(plot(roof)).moved(0.2, north), height)
+  spot.scaled(tab.bounding_box(model).width / camera.size.0)
+}
+
+fn settled_color(tab: BrowserTab, spot: Point) -> TestColor {
+  wait(1200ms)
+  tab.color_at(model, spot.x, spot.y)
+}
+
+fn roof_color(tab: BrowserTab, roof: Str, height: F64) -> Str {
+  color = settled_color(tab, spot_on(tab, roof, height))
+  match (color.r, color.g, color.b) {
+    (0xff, 0xc8, 0x57) => "gold"
+    (0x3d, 0x45, 0x83) => "blue"
+    (0xaa, 0xa0, 0x99) => "gray"
+    else => "not a roof"
+  }
+}
+
+fn open_model() -> BrowserTab {
+  tab = open_tab("/")
+  tab.set_frame_rate(5)
+  wait(1200ms)
+  tab
+}
+
+test "a tower is drawn at its height, and its roof follows the sun" with test_tabs {
+  tab = open_model()
+  expect roof_color(tab, "C3", 1.0) == "gray" and roof_color(tab, "A3", 5.0) == "not a roof"
+  build(tab, "A3=5 B3=3 C2=4 C3=2")
+  expect roof_color(tab, "C3", 2.0) == "blue" and roof_color(tab, "A3", 5.0) == "gold"
+  tab.click(css("#sketch-noon"))
+  expect tab.value("Sun") == "18" and roof_color(tab, "C3", 2.0) == "gold"
+}
+
+test "a tower's shadow crosses the lawn on the side away from the sun" with test_tabs {
+  tab = open_model()
+  tab.type("Sun", "18")
+  lawn = spot_on(tab, "A3", 0.0, north: 0.95)
+  before = settled_color(tab, lawn)
+  build(tab, "A3=5")
+  expect settled_color(tab, lawn).g < before.g - 40
+}
+
+test "a tap selects the tower in front" with test_tabs {
+  tab = open_model()
+
+  // B2's roof hides part of B1 and C1.
+  spot = spot_on(tab, "B2", 5.0)
+  tab.point_at(model, spot.x, spot.y)
+  tab.pointer_down()
+  tab.pointer_up()
+  expect tab.attribute(cell("B2"), "aria-pressed") == "true"
+}
+
+test "a drag turns the model without selecting anything, and the view can be reset" with test_tabs {
+  tab = open_model()
+  spot = spot_on(tab, "A1", 1.0)
+  tab.point_at(model, spot.x, spot.y)
+  tab.pointer_down()
+  tab.point_at(model, spot.x + 408.0, spot.y)
+  tab.pointer_up()
+
+  // After half a turn, C3 is where A1 was.
+  expect roof_color(tab, "A1", 1.0) == "gray"
+    and tab.attribute(cell("B3"), "aria-pressed") == "true"
+  tab.click("Reset the view")
+  expect roof_color(tab, "A1", 1.0) == "gold"
+}
+
+test "an interrupted touch selects nothing, and the next tap works" with test_tabs {
+  tab = open_model()
+  spot = spot_on(tab, "A1", 1.0)
+  tab.finger_down(model, spot.x, spot.y)
+  tab.cancel_touch()
+  expect tab.attribute(cell("A1"), "aria-pressed") == "false"
+  tab.finger_down(model, spot.x, spot.y)
+  tab.finger_up()
+  expect tab.attribute(cell("A1"), "aria-pressed") == "true"
+}
