@@ -1,6 +1,7 @@
 // A puzzle in which the heights of a town's towers are deduced from sunlight and shadow.
 import ./board { Board }
 import ./editor { Editor }
+import ./inspector { Inspector }
 import ./session
 import ./sketches { Sketches }
 import ./stage { Stage }
@@ -27,7 +28,7 @@ view Desk() {
         "{session.current.settled_count()} of {@side * @side} settled"
       </span>
     </div>
-    <div class="worktop"><Board/></div>
+    <div class="worktop"><Board/><Inspector/></div>
     <Editor/>
     if session.is_won { <p role="status">"The town stands again."</p> }
   </section>

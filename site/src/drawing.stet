@@ -2,13 +2,14 @@ import browser
 import ./paint/camera
 import ./paint/model
 import ./paint/pen { Pen }
+import ./paint/profile { Profile }
 import ./paint/scene { Scene }
 import ./paint/sketch { Sketch }
 
 // The canvas has this many pixels across each unit of a picture, to be sharp on a dense screen.
 const density = 2.0
 
-pub type Picture = sketch(Sketch) | model(Scene)
+pub type Picture = sketch(Sketch) | model(Scene) | profile(Profile)
 
 // A canvas that's painted again whenever its picture changes. The styles scale it to fit.
 pub view Drawing(picture: Picture, ...canvas) {
@@ -37,6 +38,7 @@ fn size_of(picture: Picture) -> (F64, F64) {
   match picture {
     :sketch(_) => sketch.size
     :model(_) => camera.size
+    :profile(_) => profile.size
   }
 }
 
@@ -44,5 +46,6 @@ fn paint(pen: Pen, picture: Picture) {
   match picture {
     :sketch(it) => sketch.paint(pen, it)
     :model(it) => model.paint(pen, it)
+    :profile(it) => profile.paint(pen, it)
   }
 }

@@ -1,7 +1,8 @@
 // Puts the rules' facts into words.
+import ./rules/clue { Clue }
 import ./rules/day { Time }
 import ./rules/plan { Range }
-import ./rules/sun { Sun, unit }
+import ./rules/sun { Crossing, Sun, unit }
 
 pub fn floors(count: Int) -> Text { count.with_noun("floor", "floors") }
 
@@ -32,4 +33,33 @@ pub table time_of_day(time: Time) -> Str {
   30      => "Evening"
   31..=33 => "Sunset"
   else    => "Dusk"
+}
+
+pub fn statement(clue: Clue) -> Text {
+  at_hour = if clue.hour == :noon { "at noon" } else { "in the {clue.hour.name}" }
+  "{clue.roof.name()} is {clue.light.name} {at_hour}"
+}
+
+// What a mark says about the towers on its ray.
+pub fn meaning(clue: Clue, ray: [Crossing]) -> Text {
+  (bound, extra, joiner) = match clue.light {
+    :sunny => ("at most", 0, " and ")
+    :shaded => ("at least", 1, " or ")
+  }
+
+  var words = "So "
+  for index, it in ray {
+    if index == 0 {
+      words += "{it.plot.name()} is {taller_by(bound, it.headroom + extra)}"
+    } else {
+      words += if index == ray.size - 1 { joiner } else { ", " }
+      words += "{it.plot.name()} {taller_by(bound, it.headroom + extra)}"
+    }
+  }
+
+  "{words}."
+}
+
+fn taller_by(bound: Str, count: Int) -> Text {
+  if count == 0 { "no taller" } else { "{bound} {count} taller" }
 }

@@ -65,7 +65,7 @@ fn paint_windows(pen: Pen, scene: Scene, tower: Tower, wall: Wall, floor: Int) {
 }
 
 // A roof's color is the same all day, since it's what the player compares with the sketches.
-table roof_colors(light: Light?) -> (Str, Str) {
+pub table roof_colors(light: Light?) -> (Str, Str) {
   some(:sunny)  => ("#ffe6a3", "#ffc857")
   some(:shaded) => ("#5f68a6", "#3d4583")
   none          => ("#c4bbb2", "#aaa099")

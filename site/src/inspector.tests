@@ -1,0 +1,39 @@
+import test_tabs { BrowserTab, css, open_tab, role }
+import ./playing { build, cell }
+
+with test_tabs
+
+fn reading(tab: BrowserTab) -> Text { tab.texts(css(".reading")).join("") }
+
+test "the selected roof's marks are put into words" {
+  tab = open_tab("/")
+  tab.click(cell("C3"))
+  expect reading(tab)
+    == "C3 is shaded in the morning. So B3 is at least 2 taller or A3 at least 3 taller."
+  tab.click(role(:tab, "Noon"))
+  expect reading(tab) == "C3 is sunny at noon. So C2 is at most 2 taller and C1 at most 4 taller."
+  tab.click(role(:tab, "Evening"))
+  expect reading(tab) == "The evening sketch doesn't mark C3, so it may be sunny or shaded."
+  build(tab, "C3=3 B3=2")
+  expect reading(tab) == "B3 is sunny in the evening. So C3 is no taller. Your plan breaks this."
+  build(tab, "B3=3")
+  expect reading(tab).ends_with("Your plan meets this.")
+}
+
+// Counts the built floors in a hamlet's side view, at `x` of its 220 units.
+fn floors_drawn(tab: BrowserTab, x: F64) -> Size {
+  scale = tab.bounding_box(css("#profile")).width / 220.0
+  [152.0, 126.0, 100.0, 75.0, 49.0].count(y => {
+    color = tab.color_at(css("#profile"), x * scale, y * scale)
+    (color.r, color.g, color.b) == (0xe4, 0xd6, 0xb8)
+  })
+}
+
+test "the side view shows the row as the plan does, in the morning and the evening" {
+  tab = open_tab("/")
+  build(tab, "A3=5 B3=3 C3=2")
+  expect [65.0, 127.0, 189.0].map(x => floors_drawn(tab, x)) == [5, 3, 2]
+  tab.click(cell("A3"))
+  tab.click(role(:tab, "Evening"))
+  expect [47.0, 109.0, 171.0].map(x => floors_drawn(tab, x)) == [5, 3, 2]
+}
