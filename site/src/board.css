@@ -1,4 +1,5 @@
 .board {
+  grid-area: board;
   display: grid;
   grid-template-columns: 1rem repeat(var(--side), minmax(0, 1fr));
   grid-template-rows: 1rem;

@@ -1,4 +1,4 @@
-.inspector { display: grid; gap: 8px; align-content: start; min-width: 0; }
+.inspector { grid-area: inspector; display: grid; gap: 8px; align-content: start; min-width: 0; }
 .inspector :global([role="tablist"]) { gap: 0; justify-content: space-between; margin: 0; }
 .inspector :global([role="tab"]) { flex: auto; gap: 4px; justify-content: center; padding-inline: 2px; font-size: 0.8rem; }
 
