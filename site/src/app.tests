@@ -8,8 +8,8 @@ test "the right heights win, and a full plan with one wrong height doesn't" {
   expect heights(tab) == fresh_hamlet
   expect tab.texts(css(".tally")) == ["2 of 9 settled"]
   solve_hamlet(tab)
-  expect tab.is_visible("The town stands again.")
+  expect tab.is_visible("The town stands again")
   build(tab, "C3=1")
   expect tab.texts(css(".tally")) == ["9 of 9 settled"]
-  expect not tab.is_visible("The town stands again.")
+  expect not tab.is_visible("The town stands again")
 }

@@ -2,6 +2,7 @@
 import icons { Icon }
 import ./board { Board }
 import ./editor { Editor }
+import ./guide { Guide }
 import ./inspector { Inspector }
 import ./session
 
@@ -17,7 +18,7 @@ pub view Desk() {
       <Tools/>
     </div>
     <div class="worktop"><Board/><Inspector/><Editor/></div>
-    if session.is_won { <p role="status">"The town stands again."</p> }
+    <Guide/>
   </section>
 }
 

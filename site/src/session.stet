@@ -2,7 +2,7 @@
 import extra/undo
 import ./rules/clue { Hour }
 import ./rules/day { Time, nearest_hour, time_of }
-import ./rules/game { Game }
+import ./rules/game { Game, Hint }
 import ./rules/generator { generate }
 import ./rules/grid { Plot }
 import ./rules/level { TownId }
@@ -12,6 +12,7 @@ pub var town = TownId { level: :hamlet, number: 1 }
 pub var current = Game(generate(@town))
 pub var history = undo.History<Game>.new()
 pub var selected = Plot { column: 1, row: 2 }
+pub var hint: Hint? = none
 pub var time: Time = time_of(:morning)
 
 pub live evidence = @current.puzzle.evidence
@@ -30,13 +31,47 @@ pub fn move_sun(to: Time) { @time = to }
 pub fn show_hour(shown: Hour) { move_sun(time_of(shown)) }
 
 pub fn set_range(plot: Plot, range: Range) {
-  @history.change(edit @current, it => it.set(plot, range))
+  var next = @current
+  next.set(plot, range)
+  advance_to(next)
 }
 
 pub fn reopen(plot: Plot) { set_range(plot, @evidence.starting_range(plot)) }
 
-pub fn start_over() { @history.change(edit @current, it => it = Game(it.puzzle)) }
+pub fn start_over() { advance_to(Game(@current.puzzle)) }
 
-pub fn step_back() { @history.undo(edit @current) }
+fn advance_to(take next: Game) {
+  if next.plan == @current.plan { return }
+  @history.record(replace(edit @current, next))
+  after_change()
+}
 
-pub fn step_forward() { @history.redo(edit @current) }
+pub fn step_back() {
+  if @history.undo(edit @current) { after_change() }
+}
+
+pub fn step_forward() {
+  if @history.redo(edit @current) { after_change() }
+}
+
+fn after_change() { @hint = none }
+
+pub fn ask_for_hint() {
+  @hint = @current.hint()
+  offered = @hint else return
+  match offered {
+    :mistake(plot) => select(plot)
+    :step(step) => {
+      select(step.clue.roof)
+      show_hour(step.clue.hour)
+    }
+  }
+}
+
+pub fn follow_hint() {
+  offered = @hint else return
+  match offered {
+    :mistake(plot) => reopen(plot)
+    :step(step) => set_range(step.plot, step.range)
+  }
+}

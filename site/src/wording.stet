@@ -1,7 +1,8 @@
 // Puts the rules' facts into words.
 import ./rules/clue { Clue }
 import ./rules/day { Time }
-import ./rules/plan { Range }
+import ./rules/deduction { Deduction }
+import ./rules/plan { Plan, Range }
 import ./rules/sun { Crossing, Sun, unit }
 
 pub fn floors(count: Int) -> Text { count.with_noun("floor", "floors") }
@@ -62,4 +63,25 @@ pub fn meaning(clue: Clue, ray: [Crossing]) -> Text {
 
 fn taller_by(bound: Str, count: Int) -> Text {
   if count == 0 { "no taller" } else { "{bound} {count} taller" }
+}
+
+pub fn reasoning(step: Deduction, plan: Plan) -> Text {
+  (roof, name) = (plan.at(step.clue.roof), step.plot.name())
+  statement(step.clue) + match step.reason {
+    :lets_light_by => ", and has {at_most(roof)}. To let the light by, {name} can have at most {floors(step.range.high)}."
+    :reaches_light(past) => ", though {past.name()} has {at_least(plan.at(past))}. "
+      + "To clear that shadow, {name} needs at least {floors(step.range.low)}."
+    :lies_in_shadow =>
+      ", but nothing toward the sun could shade it if it had {floors(step.range.high + 1)}. "
+        + "So {name} can have at most {floors(step.range.high)}."
+    :casts_shadow => ", and has {at_least(roof)}. Only {name} could shade it, and for that it needs at least {floors(step.range.low)}."
+  }
+}
+
+fn at_least(range: Range) -> Text {
+  if range.is_settled() { floors(range.low) } else { "at least {floors(range.low)}" }
+}
+
+fn at_most(range: Range) -> Text {
+  if range.is_settled() { floors(range.high) } else { "at most {floors(range.high)}" }
 }
