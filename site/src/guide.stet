@@ -17,6 +17,8 @@ pub view Guide() {
         <Icon name={icons.lightbulb}/>
         {button_label(session.hint)}
       </button>
+    } else if session.town.neighbor(1) is some(next) {
+      <button class="primary" on.click={session.open(next)}>"Next town"</button>
     }
   </div>
 }

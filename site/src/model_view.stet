@@ -15,6 +15,12 @@ var now = Pose.empty(session.current.side())
 live goal = Pose.at_rest(session.current.plan, session.time)
 live shown = Scene(session.current, session.season, session.selected, @now, @angle)
 
+task clear_ground {
+  restart on session.town
+
+  @now = Pose.empty(session.current.side())
+}
+
 task glide {
   run while @now != @goal
 

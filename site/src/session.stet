@@ -1,4 +1,6 @@
 // The game that's being played, and what the player is looking at.
+import router
+import storage
 import extra/undo
 import ./rules/clue { Hour }
 import ./rules/day { Time, nearest_hour, time_of }
@@ -7,11 +9,15 @@ import ./rules/generator { generate }
 import ./rules/grid { Plot }
 import ./rules/level { TownId }
 import ./rules/plan { Range }
+import ./rules/progress { Progress }
 
-pub var town = TownId { level: :hamlet, number: 1 }
-pub var current = Game(generate(@town))
+live saved = storage.slot("progress", Progress {}, on.outside_change: follow_other_tab())
+pub live progress = @saved.value
+
+pub var town = TownId.from_slug(router.query("town") else "") else @progress.latest()
+pub var current = resume(@town)
 pub var history = undo.History<Game>.new()
-pub var selected = Plot { column: 1, row: 2 }
+pub var selected = @current.first_marked_roof()
 pub var hint: Hint? = none
 pub var time: Time = time_of(:morning)
 
@@ -23,6 +29,34 @@ pub live is_untouched = @current.plan == @evidence.starting_plan()
 
 // The plots between the selected roof and the sun of the nearest sketch.
 pub live ray = @season.sun_of(@hour).crossings(@selected, @current.side())
+
+fn resume(id: TownId) -> Game { Game.resumed(generate(id), @progress.ranges_of(id)) }
+
+pub fn open(id: TownId) {
+  if id == @town { return }
+  @town = id
+  @current = resume(id)
+  @history.clear()
+  select(@current.first_marked_roof())
+  show_hour(:morning)
+  after_change()
+}
+
+// The address names the town, so that it can be sent to a friend.
+task keep_address {
+  restart on @town
+
+  router.replace("?town={@town.slug()}")
+}
+
+// The history is dropped, since Undo would otherwise erase the other tab's work.
+fn follow_other_tab() {
+  theirs = Game.resumed(@current.puzzle, @progress.ranges_of(@town))
+  if theirs.plan == @current.plan { return }
+  @current = theirs
+  @history.clear()
+  @hint = none
+}
 
 pub fn select(plot: Plot) { @selected = plot }
 
@@ -54,7 +88,11 @@ pub fn step_forward() {
   if @history.redo(edit @current) { after_change() }
 }
 
-fn after_change() { @hint = none }
+fn after_change() {
+  @hint = none
+  (id, ranges, has_won) = (@town, @current.ranges(), @is_won)
+  @saved.change(it => it.record(id, ranges, has_won))
+}
 
 pub fn ask_for_hint() {
   @hint = @current.hint()

@@ -37,6 +37,12 @@ pub fn Game.set(edit self, plot: Plot, range: Range) {
   if @puzzle.evidence.starting_range(plot).covers(range) { @plan.set(plot, range) }
 }
 
+// A roof to select at the start, when the morning sketch is showing.
+pub fn Game.first_marked_roof(self) -> Plot {
+  marked = @puzzle.evidence.clues.filter(clue => clue.hour == :morning).map(clue => clue.roof)
+  marked.min_by(roof => (roof.column, roof.row)) else Plot { column: 0, row: 0 }
+}
+
 pub fn Game.settled_count(self) -> Size { @ranges().count(range => range.is_settled()) }
 
 pub fn Game.broken_clues(self) -> List<Clue> {

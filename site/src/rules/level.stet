@@ -16,3 +16,16 @@ pub type Number = Int where 1 <= it <= last_number
 
 // Names one puzzle, which is the same for everyone.
 pub data TownId { level: Level, number: Number }
+
+// The town that's `offset` numbers further on, if there is one.
+pub fn TownId.neighbor(self, offset: i8) -> TownId? {
+  TownId { ..self, number: try Number.of(@number + offset) }
+}
+
+// How a link names the town, as in "village-3".
+pub fn TownId.slug(self) -> Text { "{@level.name}-{@number}" }
+
+pub fn TownId.from_slug(slug: Str) -> TownId? {
+  (name, some(digits)) = slug.cut('-') else return none
+  TownId { level: try Level.from_name(name), number: try Number.of(try digits.to_int()) }
+}

@@ -1,0 +1,67 @@
+import test_tabs { BrowserTab, css, open_blank_tab, open_tab }
+import ./playing { build, cell, fresh_hamlet, heights, solve_hamlet }
+
+with test_tabs
+
+fn town_shown(tab: BrowserTab) -> Text {
+  "{tab.name_of(css(".levels [aria-pressed=true]"))} {tab.texts(css(".town-number")).join("")}"
+}
+
+test "each town keeps its plan through a change of town and a reload" {
+  tab = open_tab("/")
+  build(tab, "A1=2")
+  tab.click("Village")
+  tab.click("Next number")
+  expect tab.count(css(".cell")) == 16 and tab.is_disabled("Undo")
+  tab.visit("/")
+  expect town_shown(tab) == "Village No. 2" and tab.address() == "/?town=village-2"
+  tab.click(cell("D4"))
+  tab.click("Hamlet")
+  expect heights(tab) == "2 1–5 1 1–5 5 1–5 1–5 1–5 1–5"
+  expect tab.count(css(".cell[aria-pressed=true]")) == 1
+}
+
+test "choosing the level that's open loses nothing" {
+  tab = open_tab("/")
+  build(tab, "A1=2")
+  tab.click("Hamlet")
+  expect tab.is_enabled("Undo") and tab.is_disabled("Previous number")
+}
+
+test "a win is counted once, and stays when the town is played again" {
+  tab = open_tab("/")
+  solve_hamlet(tab)
+  for label in ["Undo", "Redo", "Next town", "Previous number", "Start over"] { tab.click(label) }
+  expect town_shown(tab) == "Hamlet, 1 restored No. 1" and tab.is_visible("Village")
+}
+
+test "a link opens its town" {
+  tab = open_tab("/?town=city-9999")
+  expect town_shown(tab) == "City No. 9999" and tab.is_disabled("Next number")
+  expect tab.texts(css("#sketch-morning .caption")) == ["Sun in the northeast", "1 floor per plot"]
+}
+
+test "a bad link and a damaged save lead to the first town" {
+  tab = open_blank_tab()
+  tab.store(:local, "progress", `{"visits": 7}`)
+  tab.visit("/?town=city-0")
+  expect heights(tab) == fresh_hamlet
+}
+
+test "the game goes on when storage is full" {
+  tab = open_tab("/")
+  tab.set_storage_full(true)
+  for key in ["3", "right", "2"] { tab.press(key) }
+  expect heights(tab) == "1–5 1–5 1 1–5 5 1–5 1–5 3 2"
+}
+
+test "tabs share a town's plan, and leave each other's towns alone" {
+  (one, two, three) = (open_tab("/"), open_tab("/"), open_tab("/?town=village-1"))
+  build(three, "A1=4")
+  build(one, "A1=2")
+  build(two, "B1=3")
+  expect heights(one) == "2 3 1 1–5 5 1–5 1–5 1–5 1–5" and one.is_disabled("Undo")
+  expect town_shown(three) == "Village No. 1" and three.is_enabled("Undo")
+  three.reload()
+  expect heights(three).starts_with("4 1–6")
+}
