@@ -17,3 +17,4 @@ h3 { margin-bottom: 3px; font: italic 600 1.15rem var(--font-heading); }
 h3:not(.danger) { color: var(--gold); }
 .won h3 { font-size: 1.6rem; }
 p { color: #d9dcf2; font-size: 0.9rem; line-height: 1.45; }
+.choices { display: grid; gap: 6px; }

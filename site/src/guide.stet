@@ -17,8 +17,13 @@ pub view Guide() {
         <Icon name={icons.lightbulb}/>
         {button_label(session.hint)}
       </button>
-    } else if session.town.neighbor(1) is some(next) {
-      <button class="primary" on.click={session.open(next)}>"Next town"</button>
+    } else {
+      <div class="choices">
+        if session.town.neighbor(1) is some(next) {
+          <button class="primary" on.click={session.open(next)}>"Next town"</button>
+        }
+        <button on.click={session.play_day()}>"Play the day"</button>
+      </div>
     }
   </div>
 }

@@ -3,7 +3,7 @@ import router
 import storage
 import extra/undo
 import ./rules/clue { Hour }
-import ./rules/day { Time, nearest_hour, time_of }
+import ./rules/day { Time, dusk, hour_at, nearest_hour, time_of }
 import ./rules/game { Game, Hint }
 import ./rules/generator { generate }
 import ./rules/grid { Plot }
@@ -53,6 +53,7 @@ task keep_address {
 fn follow_other_tab() {
   theirs = Game.resumed(@current.puzzle, @progress.ranges_of(@town))
   if theirs.plan == @current.plan { return }
+  play_day.stop()
   @current = theirs
   @history.clear()
   @hint = none
@@ -60,7 +61,20 @@ fn follow_other_tab() {
 
 pub fn select(plot: Plot) { @selected = plot }
 
-pub fn move_sun(to: Time) { @time = to }
+pub fn move_sun(to: Time) {
+  play_day.stop()
+  @time = to
+}
+
+// Takes the sun from dawn to dusk, lingering at each sketch.
+pub action play_day() {
+  restart if running
+
+  for moment in 0..=dusk {
+    @time = moment
+    await sleep(if moment == 0 or hour_at(moment) is not none { 900ms } else { 130ms })
+  }
+}
 
 pub fn show_hour(shown: Hour) { move_sun(time_of(shown)) }
 
@@ -78,6 +92,7 @@ fn advance_to(take next: Game) {
   if next.plan == @current.plan { return }
   @history.record(replace(edit @current, next))
   after_change()
+  if @is_won { play_day() }
 }
 
 pub fn step_back() {
@@ -89,6 +104,7 @@ pub fn step_forward() {
 }
 
 fn after_change() {
+  play_day.stop()
   @hint = none
   (id, ranges, has_won) = (@town, @current.ranges(), @is_won)
   @saved.change(it => it.record(id, ranges, has_won))

@@ -1,4 +1,4 @@
-import test_tabs { css, open_tab }
+import test_tabs { css, open_tab, wait }
 import ./playing { solve_hamlet }
 
 with test_tabs
@@ -14,4 +14,19 @@ test "the model counts only the light that the plan makes certain" {
   expect tab.texts(css(".legend li")) == ["7 sunny", "2 shaded"]
   tab.type("Sun", "6")
   expect tab.texts(css(".legend li")) == ["6 sunny", "3 shaded"]
+}
+
+test "a win plays the day through, unless the player takes the sun" {
+  tab = open_tab("/")
+  tab.set_frame_rate(1)
+  solve_hamlet(tab)
+  expect tab.texts(css(".time")) == ["Dawn"]
+  wait(9s)
+  expect tab.texts(css(".time")) == ["Dusk"]
+  tab.click("Play the day")
+  wait(2s)
+  expect tab.texts(css(".time")) == ["Morning"]
+  tab.type("Sun", "20")
+  wait(3s)
+  expect tab.value("Sun") == "20"
 }

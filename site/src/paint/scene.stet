@@ -43,6 +43,7 @@ pub data Scene {
   daylight: Daylight,
   beam: Beam,
   towers: List<Tower>,
+  is_won: Bool,
 }
 
 pub fn Scene.new(game: Game, season: Season, selected: Plot, now: Pose, angle: Angle) -> Scene {
@@ -71,6 +72,7 @@ pub fn Scene.new(game: Game, season: Season, selected: Plot, now: Pose, angle: A
     season,
     daylight: daylight.at(now.time),
     beam: gliding_beam(season, now.time),
+    is_won: game.is_won(),
     towers: towers.sorted_by(it => view_from.turned(it.place).y),
   }
 }

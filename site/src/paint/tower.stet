@@ -6,6 +6,7 @@ import ./pen { Pen, Point, scatter, square }
 import ./scene { Scene, Tower, Wall, tower_width }
 
 const plasters = [0xfff3dc, 0xf7c0a0, 0xfbe3a8, 0xf3b3a8, 0xd8e6cf, 0xffffff]
+const pennants = ["#e8483f", "#2bb3a3", "#ffffff", "#c45fd0"]
 const timber = 0xcdb08a
 
 pub fn paint(pen: Pen, scene: Scene, tower: Tower) {
@@ -17,6 +18,8 @@ pub fn paint(pen: Pen, scene: Scene, tower: Tower) {
 
   if tower.mark is some((light, verdict)) {
     paint_pin(pen, scene.camera.project(tower.place, tower.low), scene.camera.scale, light, verdict)
+  } else if scene.is_won {
+    paint_pennant(pen, scene, tower)
   }
 }
 
@@ -108,4 +111,13 @@ fn paint_pin(pen: Pen, foot: Point, scale: F64, light: Light, verdict: Verdict) 
       pen.outline(square(head, 1.7 * radius), "#d5dcff", width: 1.3)
     }
   }
+}
+
+fn paint_pennant(pen: Pen, scene: Scene, tower: Tower) {
+  length = 6.0 + 0.2 * scene.camera.scale
+  foot = scene.camera.project(tower.place, tower.low)
+  top = foot.moved(0.0, -1.5 * length)
+  cloth = [top, top.moved(length, 0.3 * length), top.moved(0.0, 0.6 * length)]
+  pen.fill(cloth, pennants[(tower.plot.column + 2 * tower.plot.row) % pennants.size])
+  pen.line([foot, top], "#2a2340", width: 1.3)
 }
