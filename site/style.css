@@ -12,6 +12,15 @@
   --font-heading: "Iowan Old Style", "Palatino Linotype", Palatino, "Book Antiqua", "Liberation Serif", serif;
 }
 
+/* These tint the look's buttons and dialogs to match. */
+:root, .dark {
+  --background: var(--night);
+  --card: #2c3152;
+  --popover: var(--panel);
+  --secondary: #2c3152;
+  --accent: #3a4070;
+}
+
 html, body { background: var(--night); }
 h1, h2, h3, p { margin: 0; }
 input[type="range"] { accent-color: var(--gold); }

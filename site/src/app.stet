@@ -1,14 +1,21 @@
 // A puzzle in which the heights of a town's towers are deduced from sunlight and shadow.
 import widgets/tooltips
 import ./desk { Desk }
+import ./help { Help }
 import ./keys
 import ./picker { Picker }
 import ./sketches { Sketches }
 import ./stage { Stage }
 
 view Page() {
+  var shows_help = false
+
   <div class="page dark" on.keydown={keys.press(event)}>
-    <header><h1>"Shadows Across the Square"</h1><Picker/></header>
+    <header>
+      <h1>"Shadows Across the Square"</h1>
+      <Picker/>
+      <button class="ghost" on.click={@shows_help = true}>"How to play"</button>
+    </header>
     <main>
       <section class="evidence" aria-label="The model and the sketches">
         <Stage/>
@@ -16,6 +23,7 @@ view Page() {
       </section>
       <Desk/>
     </main>
+    if @shows_help { <Help on.close={@shows_help = false}/> }
     <tooltips.Tooltips/>
   </div>
 }

@@ -1,0 +1,11 @@
+import test_tabs { open_tab, role }
+import ./playing { fresh_hamlet, heights }
+
+test "keys don't reach the plan while the help is open" with test_tabs {
+  tab = open_tab("/")
+  tab.click("How to play")
+  expect tab.has_text(role(:dialog), "A1 rises above the ray, so C1 is shaded.")
+  tab.press("3")
+  tab.click("Back to the square")
+  expect tab.count(role(:dialog)) == 0 and heights(tab) == fresh_hamlet
+}
