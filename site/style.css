@@ -13,7 +13,7 @@
 }
 
 /* These tint the look's buttons and dialogs to match. */
-:root, .dark {
+.dark {
   --background: var(--night);
   --card: #2c3152;
   --popover: var(--panel);

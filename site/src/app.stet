@@ -13,7 +13,7 @@ view Page() {
   <div class="page dark" on.keydown={keys.press(event)}>
     <header>
       <h1>"Shadows Across the Square"</h1>
-      <Picker/>
+      <div class="choices"><Picker/></div>
       <button class="ghost" on.click={@shows_help = true}>"How to play"</button>
     </header>
     <main>

@@ -13,3 +13,10 @@ test "the right heights win, and a full plan with one wrong height doesn't" {
   expect tab.texts(css(".tally")) == ["9 of 9 settled"]
   expect not tab.is_visible("The town stands again")
 }
+
+test "the largest town fits a phone" {
+  tab = open_tab("/?town=city-1")
+  tab.resize(360, 740)
+  expect not tab.overflows_horizontally(css("html"))
+  expect tab.bounding_box(playing.cell("F6")).width >= 44.0
+}

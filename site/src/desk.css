@@ -12,6 +12,11 @@ h2 { color: var(--paper); font: 600 1.25rem var(--font-heading); }
 
 .worktop {
   display: grid;
-  grid-template: "board inspector" "editor editor" / minmax(0, 9fr) minmax(0, 5fr);
+  grid-template: "board inspector" "editor editor" / minmax(0, 9fr) minmax(12.75rem, 5fr);
   gap: 10px 16px;
+}
+
+@media (width < 34rem) {
+  .desk { padding-inline: 10px; }
+  .worktop { grid-template: "board" "editor" "inspector" / minmax(0, 1fr); }
 }

@@ -18,3 +18,9 @@ h3:not(.danger) { color: var(--gold); }
 .won h3 { font-size: 1.6rem; }
 p { color: #d9dcf2; font-size: 0.9rem; line-height: 1.45; }
 .choices { display: grid; gap: 6px; }
+
+/* In one column this may be below the window, where a win would go unnoticed. */
+@media (width < 62rem) {
+  .won { position: sticky; bottom: 8px; z-index: 2; }
+  .choices { grid-auto-flow: column; }
+}

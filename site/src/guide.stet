@@ -22,7 +22,14 @@ pub view Guide() {
         if session.town.neighbor(1) is some(next) {
           <button class="primary" on.click={session.open(next)}>"Next town"</button>
         }
-        <button on.click={session.play_day()}>"Play the day"</button>
+        <button
+          on.click={
+            Window.scroll_into_view("model")
+            session.play_day()
+          }
+        >
+          "Play the day"
+        </button>
       </div>
     }
   </div>

@@ -6,3 +6,7 @@
 .profile { border-radius: 8px; }
 .reading { color: #c6cae6; font-size: 0.84rem; line-height: 1.4; }
 strong { color: var(--paper); }
+
+@media (width < 34rem) {
+  .panel { grid-template-columns: 1fr 1fr; gap: 12px; }
+}

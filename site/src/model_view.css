@@ -12,3 +12,7 @@
 
 span.corner { pointer-events: none; }
 button.corner { cursor: pointer; }
+
+@media (width < 34rem) {
+  .corner { inset: auto auto 8px 8px; font-size: 0.65rem; }
+}

@@ -4,3 +4,7 @@
 
 .stepper { display: flex; align-items: center; }
 .town-number { min-width: 3.2rem; color: var(--paper); font: italic 1.1rem var(--font-heading); text-align: center; }
+
+@media (width < 34rem) {
+  .levels button { padding-inline: 7px; font-size: 0.8rem; }
+}

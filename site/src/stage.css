@@ -67,3 +67,8 @@ input::-moz-range-thumb {
   height: 20px;
   background: #f3e7cc80;
 }
+
+@media (width < 34rem) {
+  .legend { top: 8px; bottom: auto; display: flex; gap: 8px; padding: 3px 6px; font-size: 0.65rem; }
+  .time { padding-block: 2px; font-size: 0.85rem; }
+}
