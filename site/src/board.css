@@ -36,15 +36,17 @@
 .untouched .height { font-weight: 400; }
 .settled .height { font-size: 42cqw; }
 
-.headroom {
+.margin {
   position: absolute;
   bottom: 0;
-  padding: 1px 4px;
+  padding: 1px 3px;
   border-radius: 4px 4px 0 0;
   background: var(--gold);
   color: var(--night);
   font: 700 clamp(0.6rem, 17cqw, 0.85rem) / 1.1 var(--font-sans);
 }
+
+.margin-shaded { background: #aab6ee; }
 
 /* --across and --down run from -12 to 12. */
 .pin {

@@ -3,6 +3,7 @@ import ./mark { Mark }
 import ./rules/clue { Clue, Hour }
 import ./rules/grid { Plot, column_name, plot_at }
 import ./session
+import ./wording
 
 pub view Board() {
   live side = session.current.side()
@@ -62,7 +63,11 @@ view Cell(plot: Plot) {
     on.click={session.select(plot)}
   >
     <span class="height">{@range.label()}</span>
-    if @crossing is some(crossing) { <span class="headroom">"+{crossing.headroom}"</span> }
+    if @crossing is some(crossing) and session.selected_mark is some(reason) {
+      <span class="margin margin-{reason.light.name}">
+        {wording.margin(reason.light, crossing)}
+      </span>
+    }
     // Each mark sits on the side of the roof that faces its sun.
     for it in @marks key it.hour {
       <Mark

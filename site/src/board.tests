@@ -10,11 +10,13 @@ test "each plot shows its marks from all three sketches" {
   expect tab.count(css(".cell .mark-sunny")) == 5 and tab.count(css(".cell .mark-shaded")) == 4
 }
 
-test "the plots toward the sun show how much taller they can be" {
+test "the plots toward the sun show how much taller the mark says they are" {
   tab = open_tab("/")
   tab.click(cell("C3"))
-  expect tab.texts(css("#plot-0-2 .headroom")) == ["+2"]
-  expect tab.texts(css(".headroom")) == ["+2", "+1"]
+  expect tab.texts(css("#plot-0-2 .margin")) == ["≥+3"]
+  expect tab.texts(css(".margin")) == ["≥+3", "≥+2"]
+  tab.press("n")
+  expect tab.texts(css(".margin")) == ["≤+4", "≤+2"]
 }
 
 test "a mark is ringed while the plan contradicts it" {

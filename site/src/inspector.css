@@ -5,7 +5,8 @@
 .panel { display: grid; gap: 8px; margin: 0; padding: 0; }
 .profile { border-radius: 8px; }
 .reading { color: #c6cae6; font-size: 0.84rem; line-height: 1.4; }
-strong { color: var(--paper); }
+.behind { display: flex; flex-wrap: wrap; align-items: center; gap: 4px; margin-top: 6px; }
+strong { display: block; color: var(--paper); }
 
 @media (width < 34rem) {
   .panel { grid-template-columns: 1fr 1fr; gap: 12px; }

@@ -34,7 +34,7 @@ pub view Inspector() {
         aria-label="A side view from {@roof.name()} toward the sun"
       />
       <p class="reading">
-        if session.evidence.mark_on(@roof, session.hour) is some(it) {
+        if session.selected_mark is some(it) {
           <strong>"{wording.statement(it)}. "</strong>
           {wording.meaning(it, session.ray)}
           match it.verdict(@plan) {
@@ -43,9 +43,26 @@ pub view Inspector() {
             :broken => <span class="danger">" Your plan breaks this."</span>
           }
         } else {
-          "The {session.hour.name} sketch doesn't mark {@roof.name()}, so it may be sunny or shaded."
+          "The {session.hour.name} sketch doesn't mark {@roof.name()}."
         }
+        <Behind/>
       </p>
     </tabs.Panel>
   </div>
+}
+
+// A tower is also narrowed by the marks on the roofs that it could shade.
+view Behind() {
+  live marks = session.evidence.marks_behind(session.selected, session.hour)
+
+  if not @marks.is_empty() {
+    <span class="behind">
+      "It's on the ray to"
+      for it in @marks.sorted_by(each => each.roof.name()) key it.roof {
+        <button class="small" on.click={session.select(it.roof)}>
+          <Mark light={it.light}/>{it.roof.name()}
+        </button>
+      }
+    </span>
+  }
 }

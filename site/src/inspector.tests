@@ -13,11 +13,19 @@ test "the selected roof's marks are put into words" {
   tab.click(role(:tab, "Noon"))
   expect reading(tab) == "C3 is sunny at noon. So C2 is at most 2 taller and C1 at most 4 taller."
   tab.click(role(:tab, "Evening"))
-  expect reading(tab) == "The evening sketch doesn't mark C3, so it may be sunny or shaded."
+  expect reading(tab) == "The evening sketch doesn't mark C3. It's on the ray to B3"
   build(tab, "C3=3 B3=2")
   expect reading(tab) == "B3 is sunny in the evening. So C3 is no taller. Your plan breaks this."
   build(tab, "B3=3")
   expect reading(tab).ends_with("Your plan meets this.")
+}
+
+test "a tower leads to the marked roofs that it could shade" {
+  tab = open_tab("/")
+  tab.click(cell("A3"))
+  expect tab.texts(css(".behind button")) == ["B3", "C3"]
+  tab.click("C3")
+  expect reading(tab).starts_with("C3 is shaded") and tab.count(css(".behind")) == 0
 }
 
 // Counts the built floors in a hamlet's side view, at `x` of its 220 units.

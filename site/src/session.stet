@@ -24,6 +24,7 @@ pub var time: Time = time_of(:morning)
 pub live evidence = @current.puzzle.evidence
 pub live season = @town.level.season
 pub live hour = nearest_hour(@time)
+pub live selected_mark = @evidence.mark_on(@selected, @hour)
 pub live is_won = @current.is_won()
 pub live is_untouched = @current.plan == @evidence.starting_plan()
 

@@ -42,5 +42,5 @@ test "choosing a sketch turns the plan's ray to its sun" {
   tab.click(css("#sketch-evening"))
   expect tab.texts(css("[aria-pressed=true] .caption"))
     == ["Sun in the west", "1 floor per 2 plots"]
-  expect tab.texts(css(".headroom")) == ["+0", "+1"]
+  expect tab.texts(css(".margin")) == ["≥+1", "≥+2"]
 }

@@ -3,7 +3,7 @@ import ./rules/clue { Clue }
 import ./rules/day { Time }
 import ./rules/deduction { Deduction }
 import ./rules/plan { Plan, Range }
-import ./rules/sun { Crossing, Sun, unit }
+import ./rules/sun { Crossing, Light, Sun, unit }
 
 pub fn floors(count: Int) -> Text { count.with_noun("floor", "floors") }
 
@@ -39,6 +39,14 @@ pub table time_of_day(time: Time) -> Str {
 pub fn statement(clue: Clue) -> Text {
   at_hour = if clue.hour == :noon { "at noon" } else { "in the {clue.hour.name}" }
   "{clue.roof.name()} is {clue.light.name} {at_hour}"
+}
+
+// What a mark says about one tower on its ray, in a few signs.
+pub fn margin(light: Light, crossing: Crossing) -> Text {
+  match light {
+    :sunny => "≤+{crossing.headroom}"
+    :shaded => "≥+{crossing.headroom + 1}"
+  }
 }
 
 // What a mark says about the towers on its ray.

@@ -40,14 +40,25 @@ pub fn paint(pen: Pen, profile: Profile) {
     if floor > 0 { pen.write("{floor}", point(9.0, y), 9.0, "#9da3c9") }
   }
 
+  paint_band(pen, profile)
   for steps, (name, range) in profile.towers { paint_tower(pen, profile, F64(steps), name, range) }
   paint_ray(pen, profile)
+}
+
+// While the roof's height is in doubt, its ray is somewhere in this band.
+fn paint_band(pen: Pen, profile: Profile) {
+  roof = profile.towers[0].1
+  reach = F64(max(profile.towers.size, 3)) - 0.2
+  climb = reach * F64(profile.sun.rise) / F64(unit)
+  (low, high) = (F64(roof.low), F64(roof.high))
+  corners = [(0.0, low), (0.0, high), (reach, high + climb), (reach, low + climb)]
+  pen.fill(corners.map(((steps, floors)) => profile.place(steps, floors)), "#ffc85726")
 }
 
 fn paint_tower(pen: Pen, profile: Profile, steps: F64, name: Str, range: Range) {
   if not range.is_settled() {
     doubt = profile.block(steps, F64(range.low), F64(range.high))
-    pen.fill(doubt, "#2c3152")
+    pen.fill(doubt, "#5f68a650")
     pen.outline(doubt, "#6d74a6", width: 0.8)
   }
 

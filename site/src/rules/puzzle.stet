@@ -31,6 +31,13 @@ pub fn Evidence.mark_on(self, roof: Plot, hour: Hour) -> Clue? {
   @clues.first_where(clue => clue.roof == roof and clue.hour == hour)
 }
 
+// The marks in one sketch whose rays pass over a plot.
+pub fn Evidence.marks_behind(self, plot: Plot, hour: Hour) -> List<Clue> {
+  @clues.filter(
+    clue => clue.hour == hour and clue.sun.crossings(clue.roof, @side()).any(it => it.plot == plot)
+  )
+}
+
 pub fn Evidence.starting_plan(self) -> Plan {
   claim every town: Town { allows(result, town) == has_given_heights(town, self) }
 
