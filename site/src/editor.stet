@@ -62,6 +62,7 @@ view Controls(plot: Plot, range: Range) {
       max={@tallest}
       value={edit @thumbs}
       on.change={session.set_range(plot, @shown)}
+      on.pointercancel={session.set_range(plot, @shown)}
     />
   </div>
 }

@@ -27,3 +27,20 @@ test "a given height has no controls" {
   tab.click(cell("C1"))
   expect tab.is_visible("C1 has 1 floor") and not tab.is_visible("Exactly 3")
 }
+
+test "one thumb can't pass the other" {
+  tab = open_tab("/")
+  tab.type("At most", "2")
+  tab.press_in("At least", "end")
+  expect heights(tab) == "1–5 1–5 1 1–5 5 1–5 1–5 2 1–5"
+}
+
+test "after an interrupted drag, the thumbs still agree with the plan" {
+  tab = open_tab("/")
+  step = tab.bounding_box("Exactly 2").x - tab.bounding_box("Exactly 1").x
+  middle = tab.bounding_box("At least").height / 2.0
+  tab.finger_down("At least", 8.0, middle)
+  tab.finger_move("At least", 8.0 + 2.0 * step, middle)
+  tab.cancel_touch()
+  expect tab.value("At least") == "3" and heights(tab) == "1–5 1–5 1 1–5 5 1–5 1–5 3–5 1–5"
+}

@@ -36,28 +36,30 @@ fn resume(id: TownId) -> Game { Game.resumed(generate(id), @progress.ranges_of(i
 pub fn open(id: TownId) {
   if id == @town { return }
   @town = id
-  @current = resume(id)
-  @history.clear()
+  take_up(resume(id))
   select(@current.first_marked_roof())
   show_hour(:morning)
-  after_change()
+}
+
+fn take_up(take other: Game) {
+  play_day.stop()
+  @current = other
+  @history.clear()
+  @hint = none
 }
 
 // The address names the town, so that it can be sent to a friend.
-task keep_address {
+task remember_town {
   restart on @town
 
   router.replace("?town={@town.slug()}")
+  save()
 }
 
 // The history is dropped, since Undo would otherwise erase the other tab's work.
 fn follow_other_tab() {
   theirs = Game.resumed(@current.puzzle, @progress.ranges_of(@town))
-  if theirs.plan == @current.plan { return }
-  play_day.stop()
-  @current = theirs
-  @history.clear()
-  @hint = none
+  if theirs.plan != @current.plan { take_up(theirs) }
 }
 
 pub fn select(plot: Plot) { @selected = plot }
@@ -107,6 +109,10 @@ pub fn step_forward() {
 fn after_change() {
   play_day.stop()
   @hint = none
+  save()
+}
+
+fn save() {
   (id, ranges, has_won) = (@town, @current.ranges(), @is_won)
   @saved.change(it => it.record(id, ranges, has_won))
 }

@@ -41,6 +41,13 @@ test "a link opens its town" {
   expect tab.texts(css("#sketch-morning .caption")) == ["Sun in the northeast", "1 floor per plot"]
 }
 
+test "a town that a link opened is still there after a look at another level" {
+  tab = open_tab("/?town=hamlet-70")
+  tab.click("Village")
+  tab.click("Hamlet")
+  expect town_shown(tab) == "Hamlet No. 70"
+}
+
 test "a bad link and a damaged save lead to the first town" {
   tab = open_blank_tab()
   tab.store(:local, "progress", `{"visits": 7}`)
