@@ -39,7 +39,7 @@ fn button_label(hint: Hint?) -> Text {
   match hint {
     none => "Hint"
     some(:mistake(plot)) => "Erase {plot.name()}"
-    some(:step(step)) => "Make {step.plot.name()} {step.range.label()}"
+    some(:step(step)) => "Set {step.plot.name()} to {step.range.label()}"
   }
 }
 

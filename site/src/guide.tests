@@ -12,7 +12,7 @@ test "a hint turns to its mark, and changes nothing until it's followed" {
   expect message(tab).starts_with("A1 is shaded in the evening, and has 4 floors. Only B1")
   expect tab.attribute(cell("A1"), "aria-pressed") == "true" and tab.value("Sun") == "30"
   expect heights(tab) == "4 1–5 1 1 5 4 5 3 2"
-  tab.click("Make B1 5")
+  tab.click("Set B1 to 5")
   expect tab.is_visible("The town stands again") and not tab.is_visible("Hint")
 }
 

@@ -4,6 +4,8 @@ import ./paint/pen { Point }
 import ./playing { build, cell }
 import ./rules/helpers { plot }
 
+with test_tabs
+
 const model = css("#model")
 
 // Where a spot over a hamlet's plot is on the screen. It's off center, to be clear of any pin.
@@ -35,7 +37,7 @@ fn open_model() -> BrowserTab {
   tab
 }
 
-test "a tower is drawn at its height, and its roof follows the sun" with test_tabs {
+test "a tower is drawn at its height, and its roof follows the sun" {
   tab = open_model()
   expect roof_color(tab, "C3", 1.0) == "gray" and roof_color(tab, "A3", 5.0) == "not a roof"
   build(tab, "A3=5 B3=3 C2=4 C3=2")
@@ -44,7 +46,7 @@ test "a tower is drawn at its height, and its roof follows the sun" with test_ta
   expect tab.value("Sun") == "18" and roof_color(tab, "C3", 2.0) == "gold"
 }
 
-test "a tower's shadow crosses the lawn on the side away from the sun" with test_tabs {
+test "a tower's shadow crosses the lawn on the side away from the sun" {
   tab = open_model()
   tab.type("Sun", "18")
   lawn = spot_on(tab, "A3", 0.0, north: 0.95)
@@ -53,7 +55,7 @@ test "a tower's shadow crosses the lawn on the side away from the sun" with test
   expect settled_color(tab, lawn).g < before.g - 40
 }
 
-test "a tap selects the tower in front" with test_tabs {
+test "a tap selects the tower in front" {
   tab = open_model()
 
   // B2's roof hides part of B1 and C1.
@@ -64,7 +66,7 @@ test "a tap selects the tower in front" with test_tabs {
   expect tab.attribute(cell("B2"), "aria-pressed") == "true"
 }
 
-test "a drag turns the model without selecting anything, and the view can be reset" with test_tabs {
+test "a drag turns the model without selecting anything, and the view can be reset" {
   tab = open_model()
   spot = spot_on(tab, "A1", 1.0)
   tab.point_at(model, spot.x, spot.y)
@@ -79,7 +81,7 @@ test "a drag turns the model without selecting anything, and the view can be res
   expect roof_color(tab, "A1", 1.0) == "gold"
 }
 
-test "an interrupted touch selects nothing, and the next tap works" with test_tabs {
+test "an interrupted touch selects nothing, and the next tap works" {
   tab = open_model()
   spot = spot_on(tab, "A1", 1.0)
   tab.finger_down(model, spot.x, spot.y)

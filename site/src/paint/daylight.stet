@@ -13,7 +13,7 @@ table Phase | zenith: Int | horizon: Int | sunlight: Int | shade: Int | lamps: F
   noon      | 0x3f92e0    | 0xc8e8f8     | 0xfffffa      | 0xa0aed6   | 0.0
   afternoon | 0x5594d4    | 0xf3e6c8     | 0xfff3d8      | 0x9aa0cc   | 0.0
   evening   | 0x64619f    | 0xffb06a     | 0xffd9a6      | 0x8c7fb4   | 0.25
-  dusk      | 0x191a48    | 0xd8605c     | 0xe8977c      | 0x4d4682   | 0.8
+  dusk      | 0x191a48    | 0xd8605c     | 0xe8977c      | 0x5d559c   | 0.8
 }
 
 pub fn at(time: F64) -> Daylight {
@@ -31,5 +31,6 @@ pub fn at(time: F64) -> Daylight {
 
 // How a surface looks, where `exposure` runs from 0 in the shade to 1 in full sun.
 pub fn Daylight.on(self, surface: Color, exposure: F64) -> Text {
-  surface.lit_by(@shade.mixed(@sunlight, exposure)).css()
+  // Shadows take on some of the sky's color, which keeps them from looking muddy.
+  surface.lit_by(@shade.mixed(@sunlight, exposure)).mixed(@zenith, 0.16 * (1.0 - exposure)).css()
 }

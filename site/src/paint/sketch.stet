@@ -30,7 +30,7 @@ pub fn paint(pen: Pen, sketch: Sketch) {
   for clue in sketch.clues {
     stamp(
       pen,
-      corner_of(clue.roof, side).moved(width - 7.0, width - 7.0),
+      corner_of(clue.roof, side).moved(0.8 * width, 0.8 * width),
       clue.verdict(sketch.plan),
     )
   }
@@ -79,7 +79,7 @@ fn stamp(pen: Pen, at: Point, verdict: Verdict) {
   match verdict {
     :open => {}
     :met => {
-      pen.disc(at, 6.0, "#2f7d4f")
+      pen.disc(at, 5.2, "#2f7d4f")
       pen.line([at.moved(-2.8, 0.2), at.moved(-0.8, 2.3), at.moved(2.8, -2.2)], "white", width: 1.5)
     }
     :broken => {
