@@ -54,6 +54,11 @@ pub fn Evidence.starting_range(self, plot: Plot) -> Range {
 pub fn Evidence.deduced_plan(self) -> Plan { narrowed(@starting_plan(), @clues) }
 
 pub fn Evidence.without_given(self, plot: Plot) -> Evidence {
+  claim result.tallest == @tallest and result.clues == @clues and result.side() == @side()
+  claim every other: Plot {
+    result.given.at(other) == if other == plot { none } else { @given.at(other) }
+  }
+
   var rest = self
   rest.given.set(plot, none)
   rest
