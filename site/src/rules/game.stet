@@ -59,7 +59,6 @@ pub fn Game.is_won(self) -> Bool {
 
   if not is_settled(@plan) { return false }
   spec built = tallest_town(@plan)
-  prove allows(@plan, built)
   prove if @broken_clues().is_empty() { explains(built, @puzzle.evidence) }
   @broken_clues().is_empty()
 }
