@@ -1,5 +1,5 @@
 import test_tabs { BrowserTab, css, open_tab, role }
-import ./playing { build, cell }
+import ./playing { build, cell, color_in }
 
 with test_tabs
 
@@ -30,11 +30,7 @@ test "a tower leads to the marked roofs that it could shade" {
 
 // Counts the built floors in a hamlet's side view, at `x` of its 220 units.
 fn floors_drawn(tab: BrowserTab, x: F64) -> Size {
-  scale = tab.bounding_box(css("#profile")).width / 220.0
-  [152.0, 126.0, 100.0, 75.0, 49.0].count(y => {
-    color = tab.color_at(css("#profile"), x * scale, y * scale)
-    (color.r, color.g, color.b) == (0xe4, 0xd6, 0xb8)
-  })
+  [152.0, 126.0, 100.0, 75.0, 49.0].count(y => color_in(tab, "#profile", 220.0, x, y) == "#e4d6b8")
 }
 
 test "the side view shows the row as the plan does, in the morning and the evening" {
@@ -44,4 +40,13 @@ test "the side view shows the row as the plan does, in the morning and the eveni
   tab.click(cell("A3"))
   tab.click(role(:tab, "Evening"))
   expect [47.0, 109.0, 171.0].map(x => floors_drawn(tab, x)) == [5, 3, 2]
+}
+
+test "the side view's ray climbs at its sketch's slope" {
+  tab = open_tab("/")
+  tab.click(cell("A1"))
+  tab.press("e")
+
+  // From a roof of one floor, the evening ray is two floors up after two plots.
+  expect color_in(tab, "#profile", 220.0, 170.5, 110.5) == "#ffc857"
 }

@@ -21,3 +21,10 @@ pub fn build(tab: BrowserTab, towers: Str) {
 }
 
 pub fn solve_hamlet(tab: BrowserTab) { build(tab, "A1=4 B1=5 A2=1 C2=4 A3=5 B3=3 C3=2") }
+
+// The color at a point of a canvas, in the units of a picture that's `width` across.
+pub fn color_in(tab: BrowserTab, canvas: Str, width: F64, x: F64, y: F64) -> Text {
+  scale = tab.bounding_box(css(canvas)).width / width
+  color = tab.color_at(css(canvas), x * scale, y * scale)
+  "#{color.r.hex(2)}{color.g.hex(2)}{color.b.hex(2)}"
+}

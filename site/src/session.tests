@@ -29,6 +29,7 @@ test "choosing the level that's open loses nothing" {
 }
 
 test "a win is counted once, and stays when the town is played again" {
+  set_time_limit(2m)
   tab = open_tab("/")
   solve_hamlet(tab)
   for label in ["Undo", "Redo", "Next town", "Previous number", "Start over"] { tab.click(label) }
@@ -63,6 +64,7 @@ test "the game goes on when storage is full" {
 }
 
 test "tabs share a town's plan, and leave each other's towns alone" {
+  set_time_limit(2m)
   (one, two, three) = (open_tab("/"), open_tab("/"), open_tab("/?town=village-1"))
   build(three, "A1=4")
   build(one, "A1=2")

@@ -1,5 +1,5 @@
 import test_tabs { BrowserTab, css, open_tab }
-import ./playing { build, cell, solve_hamlet }
+import ./playing { build, cell, color_in, solve_hamlet }
 
 with test_tabs
 
@@ -43,4 +43,13 @@ test "choosing a sketch turns the plan's ray to its sun" {
   expect tab.texts(css("[aria-pressed=true] .caption"))
     == ["Sun in the west", "1 floor per 2 plots"]
   expect tab.texts(css(".margin")) == ["≥+1", "≥+2"]
+}
+
+test "a sketch draws its sun on the right side, and stamps a mark that's met or broken" {
+  tab = open_tab("/")
+  morning = "#sketch-morning canvas"
+  expect color_in(tab, morning, 200.0, 19.0, 94.0) == "#ffc040"
+  build(tab, "C2=4 B3=4")
+  expect color_in(tab, morning, 200.0, 156.0, 104.0) == "#2f7d4f"
+  expect color_in(tab, morning, 200.0, 113.0, 146.5) == "#d62f25"
 }

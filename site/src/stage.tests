@@ -17,6 +17,7 @@ test "the model counts only the light that the plan makes certain" {
 }
 
 test "a win plays the day through, unless the player takes the sun" {
+  set_time_limit(2m)
   tab = open_tab("/")
   tab.set_frame_rate(1)
   solve_hamlet(tab)

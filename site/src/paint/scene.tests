@@ -1,0 +1,28 @@
+import ../rules/generator { generate }
+import ../rules/helpers { plot }
+import ../rules/level { TownId }
+import ../rules/plan { Range, exactly }
+
+// The first hamlet, where A3 has 5 floors and B3 is wrongly thought to have 4 or 5.
+fn towers_at(time: Time) -> List<Tower> {
+  var game = Game(generate(TownId { level: :hamlet, number: 1 }))
+  game.set(plot("A3"), exactly(5))
+  game.set(plot("B3"), Range { low: 4, high: 5 })
+  shown = Scene(game, :spring, plot("A1"), Pose.at_rest(game.plan, time), Angle {})
+  shown.towers.sorted_by(it => it.plot.name())
+}
+
+fn pins_at(time: Time) -> List<Text> {
+  towers_at(time).filter_map(it => it.mark.map(pin => "{it.plot.name()} {pin.0.name} {pin.1.name}"))
+}
+
+test "pins show a sketch's marks at just its time" {
+  expect pins_at(6) == ["B3 shaded broken", "C2 sunny open", "C3 shaded open"]
+  expect pins_at(7).is_empty()
+  expect pins_at(30) == ["A1 shaded open", "B3 sunny open"]
+}
+
+test "a tower has its range, and the shadow of its neighbor" {
+  found = towers_at(6).filter(it => it.plot == plot("B3"))
+  expect found.map(it => (it.low, it.high, it.shadow_line)) == [(4.0, 5.0, 4.0)]
+}
