@@ -16,7 +16,10 @@ test "the plots toward the sun show how much taller the mark says they are" {
   expect tab.texts(css("#plot-0-2 .margin")) == ["≥+3"]
   expect tab.texts(css(".margin")) == ["≥+3", "≥+2"]
   tab.press("n")
-  expect tab.texts(css(".margin")) == ["≤+4", "≤+2"]
+  expect tab.texts(css(".margin")) == ["≤+2"]
+  tab.click(cell("C2"))
+  tab.press("m")
+  expect tab.texts(css(".margin")) == ["≤+2", "≤+1"]
 }
 
 test "a mark is ringed while the plan contradicts it" {

@@ -7,11 +7,14 @@ fn reading(tab: BrowserTab) -> Text { tab.texts(css(".reading")).join("") }
 
 test "the selected roof's marks are put into words" {
   tab = open_tab("/")
+  tab.click(cell("C2"))
+  expect reading(tab)
+    == "C2 is sunny in the morning. So B2 is at most 1 taller and A2 at most 2 taller."
   tab.click(cell("C3"))
   expect reading(tab)
     == "C3 is shaded in the morning. So B3 is at least 2 taller or A3 at least 3 taller."
   tab.click(role(:tab, "Noon"))
-  expect reading(tab) == "C3 is sunny at noon. So C2 is at most 2 taller and C1 at most 4 taller."
+  expect reading(tab) == "C3 is sunny at noon. So C2 is at most 2 taller."
   tab.click(role(:tab, "Evening"))
   expect reading(tab) == "The evening sketch doesn't mark C3. It's on the ray to B3"
   build(tab, "C3=3 B3=2")

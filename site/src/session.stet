@@ -28,8 +28,11 @@ pub live selected_mark = @evidence.mark_on(@selected, @hour)
 pub live is_won = @current.is_won()
 pub live is_untouched = @current.plan == @evidence.starting_plan()
 
-// The plots between the selected roof and the sun of the nearest sketch.
-pub live ray = @season.sun_of(@hour).crossings(@selected, @current.side())
+// The plots between the selected roof and the sun of the nearest sketch, apart from those where the
+// ray is too high for any tower to reach.
+pub live ray = @season.sun_of(@hour)
+  .crossings(@selected, @current.side())
+  .filter(it => 1 + it.headroom < @evidence.tallest)
 
 fn resume(id: TownId) -> Game { Game.resumed(generate(id), @progress.ranges_of(id)) }
 
