@@ -11,7 +11,11 @@
   background: var(--night);
 }
 
-.won { background: linear-gradient(110deg, #56401f, #352748); box-shadow: inset 0 0 0 1px #ffc85780; }
+.won {
+  background: linear-gradient(110deg, #56401f, #352748);
+  box-shadow: inset 0 0 0 1px #ffc85780;
+}
+
 .message { flex: 1 1 16rem; }
 h3 { margin-bottom: 3px; font: italic 600 1.15rem var(--font-heading); }
 h3:not(.danger) { color: var(--gold); }

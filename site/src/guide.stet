@@ -63,7 +63,8 @@ view Message() {
       <Mark light={:shaded}/>
       " shaded when a tower toward the sun rises above its ray, and "
       <Mark light={:sunny}/>
-      " sunny otherwise. Pick a plot, read its marks, and narrow its range until one height is left."
+      " sunny otherwise. Pick a plot, read its marks, "
+      "and narrow its range until one height is left."
     </p>
   }
 }

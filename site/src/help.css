@@ -4,7 +4,14 @@ p { margin-block: 8px; color: inherit; }
 strong { color: var(--paper); }
 ul { display: grid; gap: 6px; margin-block: 12px; padding-left: 1.1rem; }
 
-.examples { display: grid; grid-template-columns: repeat(2, minmax(0, 13rem)); justify-content: center; gap: 20px; margin-block: 12px; }
+.examples {
+  display: grid;
+  grid-template-columns: repeat(2, minmax(0, 13rem));
+  justify-content: center;
+  gap: 20px;
+  margin-block: 12px;
+}
+
 .example { border-radius: 8px; }
 figure { margin: 0; }
 figcaption { margin-top: 6px; color: var(--paper); font-size: 0.84rem; }

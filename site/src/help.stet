@@ -39,8 +39,8 @@ pub view Help(on.close) {
       </li>
       <li>
         <strong>"The model"</strong>
-        " builds each tower as high as you're sure of. Slide the sun to a sketch, and pins show its "
-        "marks. A roof stays gray while your ranges leave its light undecided."
+        " builds each tower as high as you're sure of. Slide the sun to a sketch, and pins show "
+        "its marks. A roof stays gray while your ranges leave its light undecided."
       </li>
     </ul>
     <details>

@@ -1,6 +1,13 @@
 .inspector { grid-area: inspector; display: grid; gap: 8px; align-content: start; min-width: 0; }
 .inspector :global([role="tablist"]) { gap: 0; justify-content: space-between; margin: 0; }
-.inspector :global([role="tab"]) { flex: auto; gap: 4px; justify-content: center; padding-inline: 2px; font-size: 0.8rem; }
+
+.inspector :global([role="tab"]) {
+  flex: auto;
+  gap: 4px;
+  justify-content: center;
+  padding-inline: 2px;
+  font-size: 0.8rem;
+}
 
 .panel { display: grid; gap: 8px; margin: 0; padding: 0; }
 .profile { border-radius: 8px; }

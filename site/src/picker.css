@@ -1,9 +1,23 @@
 .levels { background: var(--panel); }
 .levels [aria-pressed="true"] { background: #3a4070; color: var(--paper); }
-.wins { padding: 0 5px; border-radius: 9px; background: var(--gold); color: var(--night); font-size: 0.7rem; font-weight: 700; }
+
+.wins {
+  padding: 0 5px;
+  border-radius: 9px;
+  background: var(--gold);
+  color: var(--night);
+  font-size: 0.7rem;
+  font-weight: 700;
+}
 
 .stepper { display: flex; align-items: center; }
-.town-number { min-width: 3.2rem; color: var(--paper); font: italic 1.1rem var(--font-heading); text-align: center; }
+
+.town-number {
+  min-width: 3.2rem;
+  color: var(--paper);
+  font: italic 1.1rem var(--font-heading);
+  text-align: center;
+}
 
 @media (width < 34rem) {
   .levels button { padding-inline: 7px; font-size: 0.8rem; }

@@ -1,4 +1,8 @@
-.sketches { display: grid; grid-template-columns: repeat(3, minmax(0, 1fr)); gap: clamp(6px, 1vw, 14px); }
+.sketches {
+  display: grid;
+  grid-template-columns: repeat(3, minmax(0, 1fr));
+  gap: clamp(6px, 1vw, 14px);
+}
 
 .sketch {
   display: grid;
@@ -23,7 +27,12 @@ strong { font: italic 600 1.1rem var(--font-heading); }
 .score { font-size: 0.72rem; }
 .failing { color: #a81d14; font-weight: 700; }
 .complete { color: #1f5e39; font-weight: 700; }
-.caption { font: italic 0.88rem / 1.2 var(--font-heading); text-align: center; white-space: normal; }
+
+.caption {
+  font: italic 0.88rem / 1.2 var(--font-heading);
+  text-align: center;
+  white-space: normal;
+}
 
 @media (width < 34rem) {
   .sketch { padding: 5px 3px; }

@@ -16,7 +16,16 @@
 .time { right: 8px; font: italic 1rem var(--font-heading); }
 
 li { margin: 0; }
-li::before { content: ""; display: inline-block; width: 0.8em; height: 0.8em; margin-right: 0.5em; background: #aaa099; }
+
+li::before {
+  content: "";
+  display: inline-block;
+  width: 0.8em;
+  height: 0.8em;
+  margin-right: 0.5em;
+  background: #aaa099;
+}
+
 .sunny::before { background: var(--gold); }
 .shaded::before { background: #5f68a6; }
 

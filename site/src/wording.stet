@@ -76,13 +76,15 @@ fn taller_by(bound: Str, count: Int) -> Text {
 pub fn reasoning(step: Deduction, plan: Plan) -> Text {
   (roof, name) = (plan.at(step.clue.roof), step.plot.name())
   statement(step.clue) + match step.reason {
-    :lets_light_by => ", and has {at_most(roof)}. To let the light by, {name} can have at most {floors(step.range.high)}."
+    :lets_light_by => ", and has {at_most(roof)}. "
+      + "To let the light by, {name} can have at most {floors(step.range.high)}."
     :reaches_light(past) => ", though {past.name()} has {at_least(plan.at(past))}. "
       + "To clear that shadow, {name} needs at least {floors(step.range.low)}."
     :lies_in_shadow =>
       ", but nothing toward the sun could shade it if it had {floors(step.range.high + 1)}. "
         + "So {name} can have at most {floors(step.range.high)}."
-    :casts_shadow => ", and has {at_least(roof)}. Only {name} could shade it, and for that it needs at least {floors(step.range.low)}."
+    :casts_shadow => ", and has {at_least(roof)}. Only {name} could shade it, "
+      + "and for that it needs at least {floors(step.range.low)}."
   }
 }
 

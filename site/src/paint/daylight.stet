@@ -8,10 +8,10 @@ pub data Daylight { zenith: Color, horizon: Color, sunlight: Color, shade: Color
 // These are evenly spaced through the day.
 table Phase | zenith: Int | horizon: Int | sunlight: Int | shade: Int | lamps: F64 {
   dawn      | 0x353c7a    | 0xf59f86     | 0xf7b9a0      | 0x62639c   | 0.4
-  morning   | 0x6aa5dc    | 0xffe2bc     | 0xfff0d6      | 0x8e97c6   | 0.0
-  forenoon  | 0x519ce0    | 0xd9ecf2     | 0xfffaec      | 0x98a6d0   | 0.0
-  noon      | 0x3f92e0    | 0xc8e8f8     | 0xfffffa      | 0xa0aed6   | 0.0
-  afternoon | 0x5594d4    | 0xf3e6c8     | 0xfff3d8      | 0x9aa0cc   | 0.0
+  morning   | 0x6aa5dc    | 0xffe2bc     | 0xfff0d6      | 0xa09cc4   | 0.0
+  forenoon  | 0x519ce0    | 0xd9ecf2     | 0xfffaec      | 0xb2a8c8   | 0.0
+  noon      | 0x3f92e0    | 0xc8e8f8     | 0xfffffa      | 0xbfb0cc   | 0.0
+  afternoon | 0x5594d4    | 0xf3e6c8     | 0xfff3d8      | 0xb2a2c4   | 0.0
   evening   | 0x64619f    | 0xffb06a     | 0xffd9a6      | 0x8c7fb4   | 0.25
   dusk      | 0x191a48    | 0xd8605c     | 0xe8977c      | 0x5d559c   | 0.8
 }
@@ -32,5 +32,5 @@ pub fn at(time: F64) -> Daylight {
 // How a surface looks, where `exposure` runs from 0 in the shade to 1 in full sun.
 pub fn Daylight.on(self, surface: Color, exposure: F64) -> Text {
   // Shadows take on some of the sky's color, which keeps them from looking muddy.
-  surface.lit_by(@shade.mixed(@sunlight, exposure)).mixed(@zenith, 0.16 * (1.0 - exposure)).css()
+  surface.lit_by(@shade.mixed(@sunlight, exposure)).mixed(@zenith, 0.1 * (1.0 - exposure)).css()
 }
