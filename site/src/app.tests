@@ -20,3 +20,10 @@ test "the largest town fits a phone" {
   expect not tab.overflows_horizontally(css("html"))
   expect tab.bounding_box(playing.cell("F6")).width >= 44.0
 }
+
+test "random use never breaks the page" {
+  set_time_limit(3m)
+  tab = open_tab("/")
+  tab.set_frame_rate(2)
+  tab.run_random_steps(40)
+}

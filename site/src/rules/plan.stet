@@ -7,7 +7,15 @@ pub data Range { low: Height, high: Height } where low <= high
 pub fn exactly(height: Height) -> Range { Range { low: height, high: height } }
 
 pub fn Range.has(self, height: Height) -> Bool { @low <= height <= @high }
-pub fn Range.covers(self, other: Range) -> Bool { @has(other.low) and @has(other.high) }
+
+pub fn Range.covers(self, other: Range) -> Bool {
+  claim result == every height: Height {
+    if other.has(height) { @has(height) }
+  }
+
+  @has(other.low) and @has(other.high)
+}
+
 pub fn Range.is_settled(self) -> Bool { @low == @high }
 
 pub fn Range.label(self) -> Text {
