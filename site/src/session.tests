@@ -42,6 +42,14 @@ test "a link opens its town" {
   expect tab.texts(css("#sketch-morning .caption")) == ["Sun in the northeast", "1 floor per plot"]
 }
 
+// The generator's own tests run as native code, and the page runs it as JavaScript.
+test "a link gives the same city in the browser as in the generator's tests" {
+  tab = open_tab("/?town=city-9999")
+  expect heights(tab).replace("1–7", ".").replace(" ", "") == ".33.........4.2........2......6.2..."
+  expect tab.name_of(css("#sketch-noon canvas"))
+    == "A2 shaded, B3 shaded, B4 sunny, D2 shaded, D6 shaded, E2 sunny, F3 sunny, F6 shaded"
+}
+
 test "a town that a link opened is still there after a look at another level" {
   tab = open_tab("/?town=hamlet-70")
   tab.click("Village")
