@@ -11,6 +11,9 @@ pub type Game { pub readonly puzzle: Puzzle, pub readonly plan: Plan }
   claim every plot: Plot {
     if plot.is_within(@plan.side) { @puzzle.evidence.starting_range(plot).covers(@plan.at(plot)) }
   }
+  claim every plot: Plot {
+    if plot.is_within(@plan.side) { @plan.at(plot).high <= @puzzle.evidence.tallest }
+  }
 
 pub fn Game.new(take puzzle: Puzzle) -> Game {
   Game { plan: puzzle.evidence.starting_plan(), puzzle }

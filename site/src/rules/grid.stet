@@ -51,3 +51,9 @@ pub fn Grid.set(edit self, plot: Plot, take value: T) {
 }
 
 pub type Town = Grid<Height>
+
+pub spec fn is_within_limit(town: Town, tallest: Height) -> Bool {
+  every plot: Plot {
+    if plot.is_within(town.side) { town.at(plot) <= tallest }
+  }
+}

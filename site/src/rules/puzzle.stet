@@ -1,7 +1,7 @@
 // What makes a puzzle fair. Any code may propose one, and `Puzzle.checked` decides.
 import ./clue { Clue, Hour, fits }
 import ./deduction { narrowed }
-import ./grid { Grid, Height, Plot, Side, Town, plots }
+import ./grid { Grid, Height, Plot, Side, Town, is_within_limit, plots }
 import ./plan { Plan, Range, allows, exactly, is_settled, tallest_town }
 
 // All that a player is told: the limit on heights, the sketches' marks, and the heights given.
@@ -98,6 +98,8 @@ pub type Puzzle { pub readonly evidence: Evidence, pub readonly answer: Town }
   claim every town: Town {
     if explains(town, @evidence) { is_same_town(town, @answer) }
   }
+  // No tower is above the limit, even if its height is given.
+  claim is_within_limit(@answer, @evidence.tallest)
   // A height is given only if the sketches and the other given heights can't pin it down.
   claim every plot: Plot {
     if plot.is_within(@evidence.side()) and @evidence.is_given(plot) {
@@ -111,12 +113,14 @@ pub spec fn is_same_town(one: Town, other: Town) -> Bool {
   }
 }
 
-// Returns none unless deduction alone settles every height, and each given height is needed.
+// Returns none unless deduction alone settles every height within the limit, and each given
+// height is needed.
 pub fn Puzzle.checked(evidence: Evidence) -> Puzzle? {
   deduced = evidence.deduced_plan()
   answer = tallest_town(deduced)
   if not is_settled(deduced) or not evidence.is_explained_by(answer) { return none }
   for plot in plots(evidence.side()) {
+    if answer.at(plot) > evidence.tallest { return none }
     if evidence.is_given(plot) and evidence.rival_at(plot) is none { return none }
   }
 

@@ -23,3 +23,9 @@ test "a given height that the sketches pin down is refused" {
 }
 
 test "evidence that no town explains is refused" { expect Puzzle.checked(evidence(1, [])) is none }
+
+test "a given height above the limit is refused" {
+  given = Grid<Height?>.new(1, 3)
+  expect Puzzle.checked(Evidence { tallest: 3, clues: [], given }) is not none
+  expect Puzzle.checked(Evidence { tallest: 2, clues: [], given }) is none
+}
