@@ -11,7 +11,7 @@ pub view Inspector() {
   live roof = session.selected
   live plan = session.current.plan
   live side_view =
-    Profile(@plan, @roof, session.season.sun_of(session.hour), session.evidence.tallest)
+    Profile(@plan, @roof, session.evidence.sun_of(session.hour), session.evidence.tallest)
 
   <div class="inspector">
     <tabs.Tabs

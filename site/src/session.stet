@@ -22,7 +22,7 @@ pub var hint: Hint? = none
 pub var time: Time = time_of(:morning)
 
 pub live evidence = @current.puzzle.evidence
-pub live season = @town.level.season
+pub live season = @evidence.season
 pub live hour = nearest_hour(@time)
 pub live selected_mark = @evidence.mark_on(@selected, @hour)
 pub live is_won = @current.is_won()
@@ -30,7 +30,7 @@ pub live is_untouched = @current.plan == @evidence.starting_plan()
 
 // The plots between the selected roof and the sun of the nearest sketch, apart from those where the
 // ray is too high for any tower to reach.
-pub live ray = @season.sun_of(@hour)
+pub live ray = @evidence.sun_of(@hour)
   .crossings(@selected, @current.side())
   .filter(it => 1 + it.headroom < @evidence.tallest)
 

@@ -12,9 +12,9 @@ pub view Sketches() {
 }
 
 view Card(hour: Hour) {
-  live sun = session.season.sun_of(hour)
+  live sun = session.evidence.sun_of(hour)
   live plan = session.current.plan
-  live clues = session.evidence.clues.filter(it => it.hour == hour)
+  live clues = session.evidence.marks_in(hour)
   live met = @clues.count(it => it.verdict(@plan) == :met)
   live broken = @clues.count(it => it.verdict(@plan) == :broken)
 

@@ -66,3 +66,17 @@ pub proof fn sketches_differ(season: Season, one: Hour, other: Hour) {
   claim one == other or (first.across, first.down) != (second.across, second.down)
   claim one == other or first.rise != second.rise
 }
+
+// The model shows a sketch's pins at one position of the slider, and has that sketch's sun there.
+pub proof fn slider_matches_sketches(season: Season, hour: Hour, time: Time) {
+  claim (hour_at(time) == hour) == (time == time_of(hour))
+  claim if hour_at(time) == hour {
+    season.sun_at(time) == season.sun_of(hour) and nearest_hour(time) == hour
+  }
+}
+
+// A caption gives only a compass point, so a sketch's ray has to follow a row, column or diagonal.
+pub proof fn sketches_face_compass_points(season: Season, hour: Hour) {
+  spec toward = season.sun_of(hour)
+  claim toward.across % unit == 0 and toward.down % unit == 0
+}

@@ -77,7 +77,7 @@ fn survey(town: Town, level: Level, landmarks: [Plot]) -> Evidence {
     }
   }
 
-  Evidence { tallest: level.tallest, clues, given }
+  Evidence { season: level.season, tallest: level.tallest, clues, given }
 }
 
 fn drop_needless_givens(edit evidence: Evidence) {

@@ -1,11 +1,13 @@
 // What makes a puzzle fair. Any code may propose one, and `Puzzle.checked` decides.
 import ./clue { Clue, Hour, fits }
+import ./day { Season }
 import ./deduction { narrowed }
 import ./grid { Grid, Height, Plot, Side, Town, is_within_limit, plots }
 import ./plan { Plan, Range, allows, exactly, is_settled, tallest_town }
+import ./sun { Sun, is_shaded }
 
-// All that a player is told: the limit on heights, the sketches' marks, and the heights given.
-pub data Evidence { tallest: Height, clues: List<Clue>, given: Grid<Height?> }
+// All that a player is told: the suns, the limit on heights, the marks, and the heights given.
+pub data Evidence { season: Season, tallest: Height, clues: List<Clue>, given: Grid<Height?> }
 
 pub spec fn explains(town: Town, evidence: Evidence) -> Bool {
   has_given_heights(town, evidence) and every clue in evidence.clues { fits(town, clue) }
@@ -27,8 +29,36 @@ pub fn Evidence.side(self) -> Side { @given.side }
 
 pub fn Evidence.is_given(self, plot: Plot) -> Bool { @given.at(plot) is not none }
 
+pub fn Evidence.sun_of(self, hour: Hour) -> Sun { @season.sun_of(hour) }
+
 pub fn Evidence.mark_on(self, roof: Plot, hour: Hour) -> Clue? {
+  claim if result is some(mark) { @clues.has(mark) and mark.roof == roof and mark.hour == hour }
+
   @clues.first_where(clue => clue.roof == roof and clue.hour == hour)
+}
+
+pub fn Evidence.marks_in(self, hour: Hour) -> List<Clue> {
+  @clues.filter(clue => clue.hour == hour)
+}
+
+// The page shows one sun for each sketch, and one of its marks at most on each roof.
+pub fn Evidence.shows(self, clue: Clue) -> Bool {
+  clue.sun == @sun_of(clue.hour) and @mark_on(clue.roof, clue.hour) == clue
+}
+
+// Whether a town agrees with what a player can see. Unlike `explains`, this goes roof by roof, and
+// takes each sun from its sketch.
+spec fn looks_right(town: Town, evidence: Evidence) -> Bool {
+  town.side == evidence.side() and is_within_limit(town, evidence.tallest) and every roof: Plot {
+    if roof.is_within(town.side) {
+      (if evidence.given.at(roof) is some(height) { town.at(roof) == height })
+        and every hour: Hour {
+          if evidence.mark_on(roof, hour) is some(mark) {
+            (mark.light == :shaded) == is_shaded(town, roof, evidence.sun_of(hour))
+          }
+        }
+    }
+  }
 }
 
 // The marks in one sketch whose rays pass over a plot.
@@ -98,6 +128,9 @@ pub type Puzzle { pub readonly evidence: Evidence, pub readonly answer: Town }
   claim every town: Town {
     if explains(town, @evidence) { is_same_town(town, @answer) }
   }
+  // No mark is hidden by another, or judged under a sun that its sketch doesn't have.
+  claim every clue in @evidence.clues { @evidence.shows(clue) }
+  claim has_no_repeats(@evidence.clues)
   // No tower is above the limit, even if its height is given.
   claim is_within_limit(@answer, @evidence.tallest)
   // A height is given only if the sketches and the other given heights can't pin it down.
@@ -113,9 +146,50 @@ pub spec fn is_same_town(one: Town, other: Town) -> Bool {
   }
 }
 
-// Returns none unless deduction alone settles every height within the limit, and each given
-// height is needed.
+fn has_no_repeats(clues: [Clue]) -> Bool {
+  claim result == every later in 0..clues.size {
+    every earlier in 0..later { clues[earlier] != clues[later] }
+  }
+
+  for index, clue in clues {
+    if clues[..index].has(clue) { return false }
+  }
+
+  true
+}
+
+// A player who goes only by what the page shows can reach the answer, and no other town.
+pub proof fn has_one_answer_as_shown(puzzle: Puzzle, town: Town) {
+  claim looks_right(town, puzzle.evidence) == is_same_town(town, puzzle.answer)
+
+  prove if is_same_town(town, puzzle.answer) {
+    every clue in puzzle.evidence.clues { fits(town, clue) == fits(puzzle.answer, clue) }
+  }
+}
+
+// A sketch has the same marks as the plan and the model do.
+pub proof fn marks_agree(puzzle: Puzzle, hour: Hour, mark: Clue) {
+  claim puzzle.evidence.marks_in(hour).has(mark)
+    == (puzzle.evidence.mark_on(mark.roof, hour) == mark)
+}
+
+// A sketch's marks share a sun, whose direction and slope no other sketch's marks have.
+pub proof fn each_sketch_has_its_own_sun(puzzle: Puzzle, one: Clue, other: Clue) {
+  require puzzle.evidence.clues.has(one) and puzzle.evidence.clues.has(other)
+
+  spec is_same_sketch = one.hour == other.hour
+  claim is_same_sketch == ((one.sun.across, one.sun.down) == (other.sun.across, other.sun.down))
+  claim is_same_sketch == (one.sun.rise == other.sun.rise)
+}
+
+// Returns none unless every mark can be shown, deduction alone settles every height within the
+// limit, and each given height is needed.
 pub fn Puzzle.checked(evidence: Evidence) -> Puzzle? {
+  claim if result is some(puzzle) { identical(puzzle.evidence, evidence) }
+
+  if not evidence.clues.all(clue => evidence.shows(clue)) { return none }
+  if not has_no_repeats(evidence.clues) { return none }
+
   deduced = evidence.deduced_plan()
   answer = tallest_town(deduced)
   if not is_settled(deduced) or not evidence.is_explained_by(answer) { return none }
