@@ -32,6 +32,12 @@ pub fn Clue.verdict(self, plan: Plan) -> Verdict {
     }
   }
 
+  // A mark stays open only for as long as the ranges could both meet it and break it.
+  claim if result == :open and @roof.is_within(plan.side) {
+    (any town: Town { allows(plan, town) and fits(town, self) })
+      and (any town: Town { allows(plan, town) and not fits(town, self) })
+  }
+
   light = certain_light(plan, @roof, @sun) else return :open
   if light == @light { :met } else { :broken }
 }

@@ -1,7 +1,7 @@
 // A puzzle, and a player's plan for it.
-import ./clue { Clue }
+import ./clue { Clue, fits }
 import ./deduction { Deduction, deduce, is_narrower }
-import ./grid { Plot, Side, plots }
+import ./grid { Plot, Side, Town, plots }
 import ./plan { Plan, Range, allows, exactly, is_settled, tallest_town }
 import ./puzzle { Puzzle, explains }
 
@@ -52,6 +52,12 @@ pub fn Game.broken_clues(self) -> List<Clue> {
   // A player who has made no mistake is never shown a broken mark.
   claim if allows(@plan, @puzzle.answer) { result.is_empty() }
 
+  // A mark is reported as soon as no town within the ranges can meet it.
+  claim every clue in @puzzle.evidence.clues {
+    result.has(clue) or any town: Town { allows(@plan, town) and fits(town, clue) }
+  }
+
+  prove allows(@plan, tallest_town(@plan))
   @puzzle.evidence.clues.filter(clue => clue.verdict(@plan) == :broken)
 }
 

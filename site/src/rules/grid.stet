@@ -57,3 +57,15 @@ pub spec fn is_within_limit(town: Town, tallest: Height) -> Bool {
     if plot.is_within(town.side) { town.at(plot) <= tallest }
   }
 }
+
+// The same town, with one tower at another height.
+pub spec fn rebuilt(town: Town, plot: Plot, height: Height) -> Town {
+  claim result.side == town.side
+  claim every other: Plot {
+    result.at(other) == if other == plot { height } else { town.at(other) }
+  }
+
+  var changed = town
+  changed.set(plot, height)
+  changed
+}

@@ -1,5 +1,5 @@
 // A plan says what's known of a town so far: a range of heights for each plot.
-import ./grid { Grid, Height, Plot, Town, plots }
+import ./grid { Grid, Height, Plot, Town, plots, rebuilt }
 import ./sun { Light, Sun, is_shaded }
 
 pub data Range { low: Height, high: Height } where low <= high
@@ -45,6 +45,25 @@ pub fn tallest_town(plan: Plan) -> Town {
   town
 }
 
+// The town in which every tower is as low as the plan allows.
+pub spec fn lowest_town(plan: Plan) -> Town {
+  claim result.side == plan.side
+  claim every plot: Plot {
+    if plot.is_within(plan.side) { result.at(plot) == plan.at(plot).low }
+  }
+
+  var town = Town.new(plan.side, 1)
+  for plot in plots(plan.side) { town.set(plot, plan.at(plot).low) }
+  town
+}
+
+// Whether some way of settling the ranges gives a roof this light.
+pub spec fn could_be(plan: Plan, roof: Plot, sun: Sun, light: Light) -> Bool {
+  any town: Town {
+    allows(plan, town) and (light == :shaded) == is_shaded(town, roof, sun)
+  }
+}
+
 // The light that a roof has however the ranges are settled, or none if it could still go either
 // way.
 pub fn certain_light(plan: Plan, roof: Plot, sun: Sun) -> Light? {
@@ -56,9 +75,20 @@ pub fn certain_light(plan: Plan, roof: Plot, sun: Sun) -> Light? {
 
   claim if is_settled(plan) and roof.is_within(plan.side) { result is not none }
 
+  // A roof is undecided only for as long as the ranges allow both lights.
+  claim if result is none and roof.is_within(plan.side) {
+    could_be(plan, roof, sun, :shaded) and could_be(plan, roof, sun, :sunny)
+  }
+
   own = plan.at(roof)
   crossings = sun.crossings(roof, plan.side)
   if crossings.any(it => plan.at(it.plot).low > own.high + it.headroom) { return :shaded }
   if crossings.all(it => plan.at(it.plot).high <= own.low + it.headroom) { return :sunny }
+
+  // The roof is shaded at its lowest among tall towers, and sunny at its highest among low ones.
+  spec darkest = rebuilt(tallest_town(plan), roof, own.low)
+  spec brightest = rebuilt(lowest_town(plan), roof, own.high)
+  prove allows(plan, darkest) and is_shaded(darkest, roof, sun)
+  prove allows(plan, brightest) and not is_shaded(brightest, roof, sun)
   none
 }
