@@ -48,7 +48,7 @@ view Cell(plot: Plot) {
   live is_given = session.evidence.is_given(plot)
   live is_selected = session.selected == plot
   live marks = Hour.all.filter_map(hour => session.evidence.mark_on(plot, hour))
-  live crossing = session.ray.first_where(it => it.plot == plot)
+  live margin = session.margins.first_where(it => it.tower == plot)
 
   <button
     id="plot-{plot.column}-{plot.row}"
@@ -56,17 +56,15 @@ view Cell(plot: Plot) {
     class.given={@is_given}
     class.settled={@range.is_settled()}
     class.untouched={not @is_given and @range == session.evidence.starting_range(plot)}
-    class.crossed={@crossing is not none}
+    class.crossed={session.ray.any(it => it.plot == plot)}
     aria-label={describe(plot, @marks)}
     aria-pressed={@is_selected}
     tabindex={if @is_selected { 0 } else { -1 }}
     on.click={session.select(plot)}
   >
     <span class="height">{@range.label()}</span>
-    if @crossing is some(crossing) and session.selected_mark is some(reason) {
-      <span class="margin margin-{reason.light.name}">
-        {wording.margin(reason.light, crossing)}
-      </span>
+    if @margin is some(margin) and session.selected_mark is some(reason) {
+      <span class="margin margin-{reason.light.name}">{wording.margin(reason.light, margin)}</span>
     }
     // Each mark sits on the side of the roof that faces its sun.
     for it in @marks key it.hour {

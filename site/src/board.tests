@@ -36,3 +36,12 @@ test "the arrow keys move the selection, and stop at the edge" {
   for key in ["up", "left", "right", "down", "right", "right"] { tab.press(key) }
   expect tab.is_focused(cell("C2")) and tab.attribute(cell("C2"), "aria-pressed") == "true"
 }
+
+test "the plan lights up the towers that could shade a roof, even one with no mark" {
+  tab = open_tab("/")
+  tab.click(cell("A3"))
+  tab.press("n")
+
+  // No tower of five floors on A1 could reach the noon ray.
+  expect tab.attribute(css(".crossed"), "id") == "plot-0-1" and tab.count(css(".margin")) == 0
+}

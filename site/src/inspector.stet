@@ -36,7 +36,7 @@ pub view Inspector() {
       <p class="reading">
         if session.selected_mark is some(it) {
           <strong>"{wording.statement(it)}. "</strong>
-          {wording.meaning(it, session.ray)}
+          {wording.meaning(it, session.margins)}
           match it.verdict(@plan) {
             :open => {}
             :met => <span class="success">" Your plan meets this."</span>

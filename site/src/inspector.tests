@@ -23,6 +23,25 @@ test "the selected roof's marks are put into words" {
   expect reading(tab).ends_with("Your plan meets this.")
 }
 
+test "a city's words and captions follow its diagonal suns" {
+  tab = open_tab("/?town=city-1")
+  expect tab.texts(css(".sketch .caption")) == [
+    "Sun in the northeast",
+    "1 floor per plot",
+    "Sun in the south",
+    "3 floors per 2 plots",
+    "Sun in the northwest",
+    "1 floor per 2 plots",
+  ]
+  tab.click(cell("D1"))
+  expect reading(tab)
+    == "D1 is shaded in the morning. "
+      + "So C2 is at least 2 taller, B3 at least 3 taller or A4 at least 4 taller."
+  tab.click(cell("A4"))
+  tab.press("e")
+  expect reading(tab) == "A4 is sunny in the evening. So B5 is no taller and C6 at most 1 taller."
+}
+
 test "a tower leads to the marked roofs that it could shade" {
   tab = open_tab("/")
   tab.click(cell("A3"))

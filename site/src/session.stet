@@ -28,11 +28,12 @@ pub live selected_mark = @evidence.mark_on(@selected, @hour)
 pub live is_won = @current.is_won()
 pub live is_untouched = @current.plan == @evidence.starting_plan()
 
-// The plots between the selected roof and the sun of the nearest sketch, apart from those where the
-// ray is too high for any tower to reach.
-pub live ray = @evidence.sun_of(@hour)
-  .crossings(@selected, @current.side())
-  .filter(it => 1 + it.headroom < @evidence.tallest)
+// The towers that could shade the selected roof in the nearest sketch, and what its mark says of
+// them.
+pub live ray =
+  @evidence.sun_of(@hour).crossings_in_reach(@selected, @evidence.side(), @evidence.tallest)
+
+pub live margins = @selected_mark.map(it => it.margins(@evidence.side(), @evidence.tallest)) else []
 
 fn resume(id: TownId) -> Game { Game.resumed(generate(id), @progress.ranges_of(id)) }
 

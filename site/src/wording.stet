@@ -1,9 +1,9 @@
 // Puts the rules' facts into words.
-import ./rules/clue { Clue }
+import ./rules/clue { Clue, Margin }
 import ./rules/day { Time }
 import ./rules/deduction { Deduction }
 import ./rules/plan { Plan, Range }
-import ./rules/sun { Crossing, Light, Sun, unit }
+import ./rules/sun { Light, Sun, unit }
 
 pub fn floors(count: Int) -> Text { count.with_noun("floor", "floors") }
 
@@ -42,27 +42,27 @@ pub fn statement(clue: Clue) -> Text {
 }
 
 // What a mark says about one tower on its ray, in a few signs.
-pub fn margin(light: Light, crossing: Crossing) -> Text {
+pub fn margin(light: Light, limit: Margin) -> Text {
   match light {
-    :sunny => "≤+{crossing.headroom}"
-    :shaded => "≥+{crossing.headroom + 1}"
+    :sunny => "≤+{limit.floors}"
+    :shaded => "≥+{limit.floors}"
   }
 }
 
 // What a mark says about the towers on its ray.
-pub fn meaning(clue: Clue, ray: [Crossing]) -> Text {
-  (bound, extra, joiner) = match clue.light {
-    :sunny => ("at most", 0, " and ")
-    :shaded => ("at least", 1, " or ")
+pub fn meaning(clue: Clue, margins: [Margin]) -> Text {
+  (bound, joiner) = match clue.light {
+    :sunny => ("at most", " and ")
+    :shaded => ("at least", " or ")
   }
 
   var words = "So "
-  for index, it in ray {
+  for index, it in margins {
     if index == 0 {
-      words += "{it.plot.name()} is {taller_by(bound, it.headroom + extra)}"
+      words += "{it.tower.name()} is {taller_by(bound, it.floors)}"
     } else {
-      words += if index == ray.size - 1 { joiner } else { ", " }
-      words += "{it.plot.name()} {taller_by(bound, it.headroom + extra)}"
+      words += if index == margins.size - 1 { joiner } else { ", " }
+      words += "{it.tower.name()} {taller_by(bound, it.floors)}"
     }
   }
 

@@ -27,3 +27,11 @@ test "each kind of deduction gives its reason" {
     == "B1 is shaded in the morning, and has at least 2 floors. "
       + "Only A1 could shade it, and for that it needs at least 4 floors."
 }
+
+test "a mark's words name just the towers that could reach its ray" {
+  (sunny, shaded) = (morning_clue("F1", :sunny), morning_clue("F1", :shaded))
+  expect meaning(sunny, sunny.margins(6, 5))
+    == "So E1 is at most 1 taller, D1 at most 2 taller and C1 at most 3 taller."
+  expect meaning(shaded, shaded.margins(6, 5))
+    == "So E1 is at least 2 taller, D1 at least 3 taller or C1 at least 4 taller."
+}

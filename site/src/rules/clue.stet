@@ -1,5 +1,5 @@
 // A clue is one roof that one of the sketches marks as sunny or shaded.
-import ./grid { Plot, Town }
+import ./grid { Height, Plot, Side, Town, is_within_limit }
 import ./plan { Plan, allows, certain_light }
 import ./sun { Light, Sun, is_shaded }
 
@@ -19,6 +19,26 @@ pub fn Clue.is_true_of(self, town: Town) -> Bool {
   claim result == fits(town, self)
 
   @roof.is_within(town.side) and @sun.light_on(town, @roof) == @light
+}
+
+// Compares a tower with a marked roof, by how many floors taller it is.
+pub data Margin { tower: Plot, floors: Int }
+
+// What the mark tells a player. If it's sunny, each of these towers is at most so much taller than
+// the roof, and if it's shaded, one of them is at least so much taller.
+pub fn Clue.margins(self, side: Side, tallest: Height) -> List<Margin> {
+  claim every town: Town {
+    if town.side == side and @roof.is_within(side) and is_within_limit(town, tallest) {
+      fits(town, self) == match @light {
+        :sunny => every it in result { town.at(it.tower) - town.at(@roof) <= it.floors }
+        :shaded => any it in result { town.at(it.tower) - town.at(@roof) >= it.floors }
+      }
+    }
+  }
+
+  extra = if @light == :shaded { 1 } else { 0 }
+  @sun.crossings_in_reach(@roof, side, tallest)
+    .map(it => Margin { tower: it.plot, floors: it.headroom + extra })
 }
 
 pub type Verdict = open | met | broken

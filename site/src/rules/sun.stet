@@ -1,5 +1,5 @@
 // The rule of light and shade. All of it is in whole numbers.
-import ./grid { Plot, Side, Town, plot_at }
+import ./grid { Height, Plot, Side, Town, is_within_limit, plot_at }
 
 // Directions and slopes are counted in twelfths, which makes halves, thirds and quarters whole.
 pub const unit = 12
@@ -20,6 +20,13 @@ pub spec fn is_shaded(town: Town, roof: Plot, sun: Sun) -> Bool {
   any steps in 1..town.side {
     sun.plot_toward(roof, steps, town.side) is some(tower)
       and town.at(tower) * unit > town.at(roof) * unit + steps * sun.rise
+  }
+}
+
+// The same rule for a single tower, if it were `lead` floors taller than the roof.
+pub spec fn would_shade(tower: Plot, lead: Int, roof: Plot, sun: Sun, side: Side) -> Bool {
+  any steps in 1..side {
+    sun.plot_toward(roof, steps, side) == tower and lead * unit > steps * sun.rise
   }
 }
 
@@ -56,6 +63,17 @@ pub fn Sun.crossings(self, roof: Plot, side: Side) -> List<Crossing> {
     }
   }
 
+  claim every tower: Plot {
+    every lead: Int {
+      would_shade(tower, lead, roof, self, side)
+        == any it in result { it.plot == tower and lead > it.headroom }
+    }
+  }
+
+  claim every later in 0..result.size {
+    every earlier in 0..later { result[earlier].plot != result[later].plot }
+  }
+
   var found = List<Crossing>()
   for steps in 1..side {
     plot = @plot_toward(roof, steps, side) else continue
@@ -63,6 +81,24 @@ pub fn Sun.crossings(self, roof: Plot, side: Side) -> List<Crossing> {
   }
 
   found
+}
+
+// Leaves out the plots where the ray is too high for any tower to reach.
+pub fn Sun.crossings_in_reach(self, roof: Plot, side: Side, tallest: Height) -> List<Crossing> {
+  // What's left still decides the roof's light.
+  claim every town: Town {
+    if town.side == side and roof.is_within(side) and is_within_limit(town, tallest) {
+      is_shaded(town, roof, self)
+        == any it in result { town.at(it.plot) > town.at(roof) + it.headroom }
+    }
+  }
+
+  // A tower is kept exactly if it could shade the roof.
+  claim every tower: Plot {
+    (any it in result { it.plot == tower }) == would_shade(tower, tallest - 1, roof, self, side)
+  }
+
+  @crossings(roof, side).filter(it => 1 + it.headroom < tallest)
 }
 
 pub fn Sun.light_on(self, town: Town, roof: Plot) -> Light {
