@@ -3,6 +3,7 @@
 import ./clue { Clue, fits }
 import ./grid { Plot, Town }
 import ./plan { Plan, Range, allows }
+import ./sun { would_shade }
 
 pub type Reason =
   | lets_light_by              // A tower is short enough to leave a sunny roof in the sun.
@@ -17,6 +18,7 @@ pub data Deduction { clue: Clue, plot: Plot, range: Range, reason: Reason }
 pub fn deduce(plan: Plan, clue: Clue) -> Deduction? {
   claim if result is some(found) { follows(plan, clue, found) }
   claim if result is some(found) { is_narrower(found.range, plan.at(found.plot)) }
+  claim if result is some(found) { found.clue == clue and has_true_reason(plan, found) }
 
   match clue.light {
     :sunny => from_sunshine(plan, clue)
@@ -31,13 +33,41 @@ pub spec fn follows(plan: Plan, clue: Clue, found: Deduction) -> Bool {
   }
 }
 
+// Whether all that a hint says is true, from the mark's light to the bound that it arrives at.
+pub spec fn has_true_reason(plan: Plan, found: Deduction) -> Bool {
+  (mark, before, after) = (found.clue, plan.at(found.plot), found.range)
+  roof = plan.at(mark.roof)
+  match found.reason {
+    // One floor more, and the tower would shade the roof even at its highest.
+    :lets_light_by => mark.light == :sunny and after.low == before.low
+      and would_shade(found.plot, after.high + 1 - roof.high, mark.roof, mark.sun, plan.side)
+
+    // One floor less, and the roof would be shaded by the other tower even at its lowest.
+    :reaches_light(past) => mark.light == :sunny and found.plot == mark.roof and after.high == before.high
+      and would_shade(past, plan.at(past).low - (after.low - 1), mark.roof, mark.sun, plan.side)
+
+    // One floor more, and no tower could shade the roof.
+    :lies_in_shadow => mark.light == :shaded and found.plot == mark.roof and after.low == before.low
+      and every tower: Plot { not could_shade(plan, tower, mark, after.high + 1) }
+
+    // No other tower could shade the roof at its lowest, and nor could this one with a floor less.
+    :casts_shadow => mark.light == :shaded and after.high == before.high
+      and (every tower: Plot { could_shade(plan, tower, mark, roof.low) == (tower == found.plot) })
+      and not would_shade(found.plot, after.low - 1 - roof.low, mark.roof, mark.sun, plan.side)
+  }
+}
+
+spec fn could_shade(plan: Plan, tower: Plot, mark: Clue, roof_height: Int) -> Bool {
+  would_shade(tower, plan.at(tower).high - roof_height, mark.roof, mark.sun, plan.side)
+}
+
 pub spec fn is_narrower(inner: Range, outer: Range) -> Bool {
   outer.low <= inner.low and inner.high <= outer.high and inner != outer
 }
 
 fn from_sunshine(plan: Plan, clue: Clue) -> Deduction? {
   proved require clue.light == :sunny
-  claim if result is some(found) { follows(plan, clue, found) }
+  claim if result is some(found) { follows(plan, clue, found) and has_true_reason(plan, found) }
 
   roof = plan.at(clue.roof)
   for crossing in clue.sun.crossings(clue.roof, plan.side) {
@@ -60,7 +90,7 @@ fn from_sunshine(plan: Plan, clue: Clue) -> Deduction? {
 
 fn from_shade(plan: Plan, clue: Clue) -> Deduction? {
   proved require clue.light == :shaded
-  claim if result is some(found) { follows(plan, clue, found) }
+  claim if result is some(found) { follows(plan, clue, found) and has_true_reason(plan, found) }
 
   roof = plan.at(clue.roof)
   crossings = clue.sun.crossings(clue.roof, plan.side)

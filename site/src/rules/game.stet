@@ -1,6 +1,6 @@
 // A puzzle, and a player's plan for it.
 import ./clue { Clue, fits }
-import ./deduction { Deduction, deduce, is_narrower }
+import ./deduction { Deduction, deduce, follows, has_true_reason, is_narrower }
 import ./grid { Plot, Side, Town, plots }
 import ./plan { Plan, Range, allows, exactly, is_settled, tallest_town }
 import ./puzzle { Puzzle, explains }
@@ -83,6 +83,14 @@ pub fn Game.hint(self) -> Hint? {
   claim if result is some(:step(found)) {
     is_narrower(found.range, @plan.at(found.plot))
       and found.range.has(@puzzle.answer.at(found.plot))
+  }
+
+  // A step follows from the player's ranges and the one mark that it cites, for the reason it
+  // gives.
+  claim if result is some(:step(found)) {
+    @puzzle.evidence.shows(found.clue)
+      and follows(@plan, found.clue, found)
+      and has_true_reason(@plan, found)
   }
 
   wrong = plots(@side()).first_where(plot => not @plan.at(plot).has(@puzzle.answer.at(plot)))
