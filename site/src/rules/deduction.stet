@@ -1,8 +1,8 @@
 // The reasoning that a player does, one mark at a time. It gives the hints, and it shows that a
 // puzzle has only one answer.
 import ./clue { Clue, fits }
-import ./grid { Plot, Town }
-import ./plan { Plan, Range, allows }
+import ./grid { Height, Plot, Town, rebuilt }
+import ./plan { Plan, Range, allows, is_inside, lowest_town, tallest_town }
 import ./sun { would_shade }
 
 pub type Reason =
@@ -19,6 +19,7 @@ pub fn deduce(plan: Plan, clue: Clue) -> Deduction? {
   claim if result is some(found) { follows(plan, clue, found) }
   claim if result is some(found) { is_narrower(found.range, plan.at(found.plot)) }
   claim if result is some(found) { found.clue == clue and has_true_reason(plan, found) }
+  claim if result is none and can_meet(plan, clue) { is_spent(plan, clue) }
 
   match clue.light {
     :sunny => from_sunshine(plan, clue)
@@ -39,20 +40,28 @@ pub spec fn has_true_reason(plan: Plan, found: Deduction) -> Bool {
   roof = plan.at(mark.roof)
   match found.reason {
     // One floor more, and the tower would shade the roof even at its highest.
-    :lets_light_by => mark.light == :sunny and after.low == before.low
+    :lets_light_by => mark.light == :sunny
+      and after.low == before.low
       and would_shade(found.plot, after.high + 1 - roof.high, mark.roof, mark.sun, plan.side)
 
     // One floor less, and the roof would be shaded by the other tower even at its lowest.
-    :reaches_light(past) => mark.light == :sunny and found.plot == mark.roof and after.high == before.high
+    :reaches_light(past) => mark.light == :sunny
+      and found.plot == mark.roof
+      and after.high == before.high
       and would_shade(past, plan.at(past).low - (after.low - 1), mark.roof, mark.sun, plan.side)
 
     // One floor more, and no tower could shade the roof.
-    :lies_in_shadow => mark.light == :shaded and found.plot == mark.roof and after.low == before.low
+    :lies_in_shadow => mark.light == :shaded
+      and found.plot == mark.roof
+      and after.low == before.low
       and every tower: Plot { not could_shade(plan, tower, mark, after.high + 1) }
 
     // No other tower could shade the roof at its lowest, and nor could this one with a floor less.
-    :casts_shadow => mark.light == :shaded and after.high == before.high
-      and (every tower: Plot { could_shade(plan, tower, mark, roof.low) == (tower == found.plot) })
+    :casts_shadow => mark.light == :shaded
+      and after.high == before.high
+      and (every tower: Plot {
+        could_shade(plan, tower, mark, roof.low) == (tower == found.plot)
+      })
       and not would_shade(found.plot, after.low - 1 - roof.low, mark.roof, mark.sun, plan.side)
   }
 }
@@ -61,12 +70,33 @@ spec fn could_shade(plan: Plan, tower: Plot, mark: Clue, roof_height: Int) -> Bo
   would_shade(tower, plan.at(tower).high - roof_height, mark.roof, mark.sun, plan.side)
 }
 
+pub spec fn can_meet(plan: Plan, clue: Clue) -> Bool {
+  any town: Town { allows(plan, town) and fits(town, clue) }
+}
+
+// Whether a mark has nothing more to tell, since it can be met at both ends of every range.
+pub spec fn is_spent(plan: Plan, clue: Clue) -> Bool {
+  every plot: Plot {
+    if plot.is_within(plan.side) {
+      can_meet_at(plan, clue, plot, plan.at(plot).low)
+        and can_meet_at(plan, clue, plot, plan.at(plot).high)
+    }
+  }
+}
+
+spec fn can_meet_at(plan: Plan, clue: Clue, plot: Plot, height: Height) -> Bool {
+  any town: Town {
+    allows(plan, town) and fits(town, clue) and town.at(plot) == height
+  }
+}
+
 pub spec fn is_narrower(inner: Range, outer: Range) -> Bool {
   outer.low <= inner.low and inner.high <= outer.high and inner != outer
 }
 
 fn from_sunshine(plan: Plan, clue: Clue) -> Deduction? {
   proved require clue.light == :sunny
+  claim if result is none and can_meet(plan, clue) { is_spent(plan, clue) }
   claim if result is some(found) { follows(plan, clue, found) and has_true_reason(plan, found) }
 
   roof = plan.at(clue.roof)
@@ -85,11 +115,21 @@ fn from_sunshine(plan: Plan, clue: Clue) -> Deduction? {
     }
   }
 
+  // The mark is met with every tower at its lowest, and with every tower at its tallest.
+  prove if can_meet(plan, clue) {
+    allows(plan, lowest_town(plan)) and fits(lowest_town(plan), clue)
+  }
+
+  prove if can_meet(plan, clue) {
+    allows(plan, tallest_town(plan)) and fits(tallest_town(plan), clue)
+  }
+
   none
 }
 
 fn from_shade(plan: Plan, clue: Clue) -> Deduction? {
   proved require clue.light == :shaded
+  claim if result is none and can_meet(plan, clue) { is_spent(plan, clue) }
   claim if result is some(found) { follows(plan, clue, found) and has_true_reason(plan, found) }
 
   roof = plan.at(clue.roof)
@@ -113,6 +153,21 @@ fn from_shade(plan: Plan, clue: Clue) -> Deduction? {
     return Deduction { clue, plot: best.plot, range, reason: :casts_shadow }
   }
 
+  // The mark is met with every tower at its tallest. Once the roof is lowered, any one other tower
+  // can be lowered too.
+  prove if can_meet(plan, clue) {
+    allows(plan, tallest_town(plan)) and fits(tallest_town(plan), clue)
+  }
+
+  prove casters.size == 1 or casters[0].plot != casters[1].plot
+  spec darkest = rebuilt(tallest_town(plan), clue.roof, roof.low)
+  prove every plot: Plot {
+    if can_meet(plan, clue) { can_meet_at(plan, clue, plot, plan.at(plot).low) }
+  } by {
+    spec town = rebuilt(darkest, plot, plan.at(plot).low)
+    prove allows(plan, town) and fits(town, clue)
+  }
+
   none
 }
 
@@ -120,11 +175,21 @@ fn from_shade(plan: Plan, clue: Clue) -> Deduction? {
 pub fn narrowed(start: Plan, clues: [Clue]) -> Plan {
   claim result.side == start.side and keeps_answers(start, result, clues)
 
+  // No other order of deductions can get stuck sooner.
+  claim keeps_dead_ends(start, result, clues)
+
   var plan = start, is_stuck = false
   while not is_stuck {
+    invariant keeps_dead_ends(start, plan, clues)
+
     is_stuck = true
     for clue in clues {
+      invariant keeps_dead_ends(start, plan, clues)
+
       while deduce(plan, clue) is some(found) {
+        invariant keeps_dead_ends(start, plan, clues)
+
+        proof spares_spent_plans(plan, clue, found)
         plan.set(found.plot, found.range)
         is_stuck = false
       }
@@ -137,5 +202,26 @@ pub fn narrowed(start: Plan, clues: [Clue]) -> Plan {
 spec fn keeps_answers(before: Plan, after: Plan, clues: [Clue]) -> Bool {
   every town: Town {
     if allows(before, town) and every clue in clues { fits(town, clue) } { allows(after, town) }
+  }
+}
+
+// Whether no mark, taken alone, narrows any range.
+pub spec fn is_dead_end(plan: Plan, clues: [Clue]) -> Bool {
+  every clue in clues { is_spent(plan, clue) }
+}
+
+spec fn keeps_dead_ends(before: Plan, after: Plan, clues: [Clue]) -> Bool {
+  every stuck: Plan {
+    if is_inside(stuck, before) and is_dead_end(stuck, clues) { is_inside(stuck, after) }
+  }
+}
+
+// A deduction keeps every town that meets its mark, so it keeps both ends of a spent plan's range.
+proof fn spares_spent_plans(plan: Plan, clue: Clue, found: Deduction) {
+  require follows(plan, clue, found)
+  claim every stuck: Plan {
+    if is_inside(stuck, plan) and is_spent(stuck, clue) and found.plot.is_within(plan.side) {
+      found.range.covers(stuck.at(found.plot))
+    }
   }
 }

@@ -76,6 +76,9 @@ pub type Hint = mistake(Plot) | step(Deduction)
 
 // Points out a range that has lost its true height, or else offers the next deduction.
 pub fn Game.hint(self) -> Hint? {
+  // However a player has narrowed the ranges, there's a hint until the game is won.
+  claim (result is none) == @is_won()
+
   claim (result is some(:mistake(_))) == not allows(@plan, @puzzle.answer)
   claim if result is some(:mistake(plot)) { not @plan.at(plot).has(@puzzle.answer.at(plot)) }
 

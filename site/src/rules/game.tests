@@ -16,6 +16,17 @@ test "following the hints wins the game" {
   expect game.is_won() and game.hint() is none
 }
 
+test "the hints finish a plan that a player began in any order" (moves: List<(Plot, Range)>) {
+  var game = Game(generate(TownId { level: :village, number: 1 }))
+  for (at, range) in moves {
+    height = game.puzzle.answer.at(at)
+    game.set(at, Range { low: min(range.low, height), high: range.high.clamp(height, 6) })
+  }
+
+  while game.hint() is some(:step(found)) { game.set(found.plot, found.range) }
+  expect game.is_won()
+}
+
 test "a hint finds a mistake before any mark is broken" {
   var game = first_hamlet()
   game.set(plot("C3"), Range { low: 3, high: 5 })

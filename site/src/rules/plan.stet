@@ -31,6 +31,12 @@ pub spec fn allows(plan: Plan, town: Town) -> Bool {
   }
 }
 
+pub spec fn is_inside(inner: Plan, outer: Plan) -> Bool {
+  inner.side == outer.side and every plot: Plot {
+    if plot.is_within(outer.side) { outer.at(plot).covers(inner.at(plot)) }
+  }
+}
+
 pub fn is_settled(plan: Plan) -> Bool { plots(plan.side).all(plot => plan.at(plot).is_settled()) }
 
 // The town in which every tower is as tall as the plan allows.

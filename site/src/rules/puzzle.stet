@@ -1,9 +1,9 @@
 // What makes a puzzle fair. Any code may propose one, and `Puzzle.checked` decides.
 import ./clue { Clue, Hour, fits }
 import ./day { Season }
-import ./deduction { narrowed }
+import ./deduction { is_dead_end, narrowed }
 import ./grid { Grid, Height, Plot, Side, Town, is_within_limit, plots }
-import ./plan { Plan, Range, allows, exactly, is_settled, tallest_town }
+import ./plan { Plan, Range, allows, exactly, is_inside, is_settled, tallest_town }
 import ./sun { Sun, is_shaded }
 
 // All that a player is told: the suns, the limit on heights, the marks, and the heights given.
@@ -22,6 +22,13 @@ spec fn has_given_heights(town: Town, evidence: Evidence) -> Bool {
         town.at(plot) <= evidence.tallest
       }
     }
+  }
+}
+
+// Whether a plan keeps the given heights, and has no range that goes above the limit.
+pub spec fn suits(ranges: Plan, evidence: Evidence) -> Bool {
+  ranges.side == evidence.side() and every plot: Plot {
+    if plot.is_within(ranges.side) { evidence.starting_range(plot).covers(ranges.at(plot)) }
   }
 }
 
@@ -70,6 +77,7 @@ pub fn Evidence.marks_behind(self, plot: Plot, hour: Hour) -> List<Clue> {
 
 pub fn Evidence.starting_plan(self) -> Plan {
   claim every town: Town { allows(result, town) == has_given_heights(town, self) }
+  claim every ranges: Plan { is_inside(ranges, result) == suits(ranges, self) }
 
   var start = Plan.new(@side(), exactly(1))
   for plot in plots(@side()) { start.set(plot, @starting_range(plot)) }
@@ -127,6 +135,10 @@ pub type Puzzle { pub readonly evidence: Evidence, pub readonly answer: Town }
   claim explains(@answer, @evidence)
   claim every town: Town {
     if explains(town, @evidence) { is_same_town(town, @answer) }
+  }
+  // There's never a need to guess. Until every height is settled, some one mark has more to tell.
+  claim every ranges: Plan {
+    if suits(ranges, @evidence) and is_dead_end(ranges, @evidence.clues) { is_settled(ranges) }
   }
   // No mark is hidden by another, or judged under a sun that its sketch doesn't have.
   claim every clue in @evidence.clues { @evidence.shows(clue) }
