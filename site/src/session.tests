@@ -57,6 +57,37 @@ test "a town that a link opened is still there after a look at another level" {
   expect town_shown(tab) == "Hamlet No. 70"
 }
 
+test "a plan that the first version saved still opens, and is saved in the same form" {
+  save = `{"visits":[{"town":{"level":"hamlet","number":1},"ranges":[`
+    + `{"low":2,"high":4},{"low":5,"high":5},{"low":1,"high":1},`
+    + `{"low":1,"high":2},{"low":5,"high":5},{"low":3,"high":5},`
+    + `{"low":1,"high":5},{"low":3,"high":3},{"low":1,"high":4}],"was_won":true}]}`
+  tab = open_blank_tab()
+  tab.store(:local, "progress", save)
+  tab.visit("/")
+  expect heights(tab) == "2–4 5 1 1–2 5 3–5 1–5 3 1–4"
+  expect town_shown(tab) == "Hamlet, 1 restored No. 1"
+  build(tab, "A1=4")
+  expect tab.stored(:local, "progress") == save.replace(`"low":2`, `"low":4`)
+}
+
+test "each kind of change is saved" {
+  set_time_limit(2m)
+  tab = open_tab("/")
+  tab.type("At most", "4")
+  build(tab, "A1=2")
+  for (presses, expected) in [
+    ("Undo,Redo", "2 1–5 1 1–5 5 1–5 1–5 1–4 1–5"),
+    ("Hint,Erase A1", "1–5 1–5 1 1–5 5 1–5 1–5 1–4 1–5"),
+    ("Exactly 3,Undo", "1–5 1–5 1 1–5 5 1–5 1–5 1–4 1–5"),
+    ("Start over", fresh_hamlet),
+  ] {
+    for label in presses.split(',') { tab.click(label) }
+    tab.reload()
+    expect heights(tab) == expected
+  }
+}
+
 test "a bad link and a damaged save lead to the first town" {
   tab = open_blank_tab()
   tab.store(:local, "progress", `{"visits": 7}`)

@@ -16,14 +16,40 @@ pub type Game { pub readonly puzzle: Puzzle, pub readonly plan: Plan }
   }
 
 pub fn Game.new(take puzzle: Puzzle) -> Game {
+  claim identical(result.puzzle, puzzle)
+  claim every plot: Plot {
+    if plot.is_within(result.side()) {
+      result.plan.at(plot) == puzzle.evidence.starting_range(plot)
+    }
+  }
+
   Game { plan: puzzle.evidence.starting_plan(), puzzle }
 }
 
 // Takes up a game from its ranges, in reading order. Any that don't suit the puzzle are left out.
 pub fn Game.resumed(take puzzle: Puzzle, ranges: [Range]) -> Game {
+  claim identical(result.puzzle, puzzle)
+  claim has_taken_up(result, ranges)
+
   var game = Game(puzzle)
-  for index, plot in plots(game.side()) { game.set(plot, ranges.get(index) else break) }
+  for index, plot in plots(game.side()) {
+    invariant identical(game.puzzle, old puzzle)
+    invariant index <= ranges.size and has_taken_up(game, ranges[..index])
+
+    game.set(plot, ranges.get(index) else break)
+  }
+
   game
+}
+
+spec fn has_taken_up(game: Game, ranges: [Range]) -> Bool {
+  every plot: Plot {
+    start = game.puzzle.evidence.starting_range(plot)
+    saved = ranges.get(plot.row * game.side() + plot.column) else start
+    if plot.is_within(game.side()) {
+      game.plan.at(plot) == if start.covers(saved) { saved } else { start }
+    }
+  }
 }
 
 pub fn Game.ranges(self) -> List<Range> { plots(@side()).map(plot => @plan.at(plot)) }
@@ -33,6 +59,7 @@ pub fn Game.side(self) -> Side { @plan.side }
 // Does nothing if the plot's height is given, or the range goes above the limit.
 pub fn Game.set(edit self, plot: Plot, range: Range) {
   spec is_allowed = (old @puzzle).evidence.starting_range(plot).covers(range)
+  claim identical(@puzzle, old @puzzle)
   claim every other: Plot {
     @plan.at(other) == if other == plot and is_allowed { range } else { (old @plan).at(other) }
   }

@@ -29,6 +29,10 @@ pub fn plot_at(column: Int, row: Int, side: Side) -> Plot? {
 pub fn plots(side: Side) -> List<Plot> {
   claim every plot: Plot { result.has(plot) == plot.is_within(side) }
 
+  // Saved plans rely on this order.
+  claim result.size == side * side
+  claim every index, plot in result { index == plot.row * side + plot.column }
+
   var found = List<Plot>()
   for row in 0..side {
     for column in 0..side { found.push(Plot { column, row }) }

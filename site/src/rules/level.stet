@@ -29,3 +29,6 @@ pub fn TownId.from_slug(slug: Str) -> TownId? {
   (name, some(digits)) = slug.cut('-') else return none
   TownId { level: try Level.from_name(name), number: try Number.of(try digits.to_int()) }
 }
+
+// A link opens the town that it was made for.
+pub proof fn slug_reads_back(town: TownId) { claim TownId.from_slug(town.slug()) == town }

@@ -1,5 +1,6 @@
 // What the browser remembers between visits.
 import json { Json }
+import ./game { Game }
 import ./level { Level, TownId }
 import ./plan { Range }
 
@@ -14,9 +15,26 @@ pub fn Progress.record(edit self, town: TownId, ranges: [Range], is_won: Bool) {
   // Saving one town never loses another.
   claim every visit in old @visits { visit.town == town or @visits.has(visit) }
 
-  was_won = is_won or @visits.any(it => it.town == town and it.was_won)
+  // The plan that was saved comes back, and every other town's is as it was.
+  claim @ranges_of(town) == ranges
+  claim every other: TownId {
+    other == town or @ranges_of(other) == (old self).ranges_of(other)
+  }
+
+  // The page opens at this town next time, and counts its win once.
+  claim @latest() == town and @latest_at(town.level) == town
+  claim @visits.count(it => it.town == town) == 1
+  claim every other: TownId {
+    @has_won(other) == ((old self).has_won(other) or (other == town and is_won))
+  }
+
+  was_won = is_won or @has_won(town)
   @visits.retain(it => it.town != town)
   @visits.push(Visit { town, ranges, was_won })
+}
+
+fn Progress.has_won(self, town: TownId) -> Bool {
+  @visits.any(it => it.town == town and it.was_won)
 }
 
 pub fn Progress.ranges_of(self, town: TownId) -> List<Range> {
@@ -32,4 +50,13 @@ pub fn Progress.latest_at(self, level: Level) -> TownId {
 
 pub fn Progress.wins_at(self, level: Level) -> Size {
   @visits.count(it => it.town.level == level and it.was_won)
+}
+
+// Saving a game and taking it up again gives every plot the range that it had, whatever else has
+// been saved. This is a plain function since a claim can't call one that edits.
+pub fn survives_saving(take progress: Progress, town: TownId, game: Game) -> Bool {
+  claim result
+
+  progress.record(town, game.ranges(), game.is_won())
+  Game.resumed(game.puzzle, progress.ranges_of(town)).ranges() == game.ranges()
 }
