@@ -34,3 +34,15 @@ test "a hint goes as soon as the plan changes" {
   tab.click(each("Undo", "Exactly 4", "Start over"))
   expect tab.is_visible("Hint") and not tab.is_visible("Erase C2")
 }
+
+test "a hint goes when another tab changes the plan, or another town is opened" {
+  set_time_limit(2m)
+  (one, two) = (open_tab("/"), open_tab("/"))
+  one.click("Hint")
+  expect not one.is_visible("Hint")
+  build(two, "C2=2")
+  one.click("Hint")
+  expect one.is_visible("Erase C2")
+  one.click("Next number")
+  expect one.is_visible("Hint")
+}

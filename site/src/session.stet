@@ -35,6 +35,10 @@ pub live ray =
 
 pub live margins = @selected_mark.map(it => it.margins(@evidence.side(), @evidence.tallest)) else []
 
+// What's proved of a hint holds only for the plan that it was worked out from.
+tested claim @hint is none or @hint == @current.hint()
+tested claim @selected.is_within(@current.side())
+
 fn resume(id: TownId) -> Game { Game.resumed(generate(id), @progress.ranges_of(id)) }
 
 pub fn open(id: TownId) {

@@ -30,6 +30,7 @@ pub fn Game.new(take puzzle: Puzzle) -> Game {
 pub fn Game.resumed(take puzzle: Puzzle, ranges: [Range]) -> Game {
   claim identical(result.puzzle, puzzle)
   claim has_taken_up(result, ranges)
+  claim never panics
 
   var game = Game(puzzle)
   for index, plot in plots(game.side()) {
@@ -103,6 +104,9 @@ pub type Hint = mistake(Plot) | step(Deduction)
 
 // Points out a range that has lost its true height, or else offers the next deduction.
 pub fn Game.hint(self) -> Hint? {
+  claim never panics
+  claim terminates
+
   // However a player has narrowed the ranges, there's a hint until the game is won.
   claim (result is none) == @is_won()
 

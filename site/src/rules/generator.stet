@@ -13,10 +13,25 @@ const rebuilds_per_plot = 10
 const fewest_given = 2
 
 pub fn generate(id: TownId) -> Puzzle {
+  claim is_of_level(result.evidence, id.level)
+
+  // Each sketch marks some roofs as sunny, and some as shaded.
+  claim every hour: Hour {
+    every light: Light {
+      any mark in result.evidence.marks_in(hour) { mark.light == light }
+    }
+  }
+
   var rng = random.stream(id.number, Int(id.level))
   loop {
     if attempt(id.level, edit rng) is some(found) { return found }
   }
+}
+
+spec fn is_of_level(evidence: Evidence, level: Level) -> Bool {
+  evidence.side() == level.side
+    and evidence.tallest == level.tallest
+    and evidence.season == level.season
 }
 
 fn attempt(level: Level, edit rng: Rng) -> Puzzle? {

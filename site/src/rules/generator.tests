@@ -72,5 +72,8 @@ test "each level makes puzzles of its own size" {
     expect 2 <= plots(level.side).count(plot => evidence.is_given(plot)) <= level.most_given
     expect evidence.clues.all(it => it.sun == level.season.sun_of(it.hour))
     expect Hour.all.all(hour => has_sun_and_shade(evidence.clues, hour))
+
+    // Each mark's words have a tower to name.
+    expect evidence.clues.all(it => not it.margins(level.side, level.tallest).is_empty())
   }
 }

@@ -4,7 +4,7 @@ import ./day { Season }
 import ./deduction { is_dead_end, narrowed }
 import ./grid { Grid, Height, Plot, Side, Town, is_within_limit, plots }
 import ./plan { Plan, Range, allows, exactly, is_inside, is_settled, tallest_town }
-import ./sun { Sun, is_shaded }
+import ./sun { Sun, is_shaded, would_shade }
 
 // All that a player is told: the suns, the limit on heights, the marks, and the heights given.
 pub data Evidence { season: Season, tallest: Height, clues: List<Clue>, given: Grid<Height?> }
@@ -70,6 +70,11 @@ spec fn looks_right(town: Town, evidence: Evidence) -> Bool {
 
 // The marks in one sketch whose rays pass over a plot.
 pub fn Evidence.marks_behind(self, plot: Plot, hour: Hour) -> List<Clue> {
+  // No mark that the tower could affect is left out.
+  claim every mark in @marks_in(hour) {
+    if would_shade(plot, @tallest - 1, mark.roof, mark.sun, @side()) { result.has(mark) }
+  }
+
   @clues.filter(
     clue => clue.hour == hour and clue.sun.crossings(clue.roof, @side()).any(it => it.plot == plot)
   )
