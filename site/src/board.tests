@@ -45,3 +45,11 @@ test "the plan lights up the towers that could shade a roof, even one with no ma
   // No tower of five floors on A1 could reach the noon ray.
   expect tab.attribute(css(".crossed"), "id") == "plot-0-1" and tab.count(css(".margin")) == 0
 }
+
+test "a mark sits on the side of its roof that faces its sun" {
+  tab = open_tab("/?town=city-1")
+
+  // B1 is sunny in the morning, and the northeast is at the bottom left.
+  (roof, pin) = (tab.bounding_box(cell("B1")), tab.bounding_box(css("#plot-1-0 .mark-sunny")))
+  expect pin.x + pin.width < roof.x + roof.width / 2.0 and pin.y > roof.y + roof.height / 2.0
+}

@@ -72,3 +72,19 @@ test "the side view's ray climbs at its sketch's slope" {
   // From a roof of one floor, the evening ray is two floors up after two plots.
   expect color_in(tab, "#profile", 220.0, 170.5, 110.5) == "#ffc857"
 }
+
+test "a city's side view follows the diagonal" {
+  tab = open_tab("/?town=city-1")
+  tab.click(cell("D3"))
+
+  // This is the seventh floor of C4. Along the row, C3 has only three.
+  expect color_in(tab, "#profile", 220.0, 149.0, 35.0) == "#e4d6b8"
+}
+
+test "the side view's roof is gray until the ranges decide its light" {
+  tab = open_tab("/")
+  build(tab, "C3=2")
+  expect color_in(tab, "#profile", 220.0, 196.0, 114.0) == "#aaa099"
+  build(tab, "A3=5 C3=2")
+  expect color_in(tab, "#profile", 220.0, 196.0, 114.0) == "#3d4583"
+}

@@ -13,7 +13,7 @@ var pointers = gestures.Pointers.new()
 var now = Pose.empty(session.current.side())
 
 live goal = Pose.at_rest(session.current.plan, session.time)
-live shown = Scene(session.current, session.season, session.selected, @now, @angle)
+live shown = Scene(session.current, session.selected, @now, @angle)
 
 task clear_ground {
   restart on session.town

@@ -1,7 +1,7 @@
 import test_tabs { BrowserTab, TestColor, css, open_tab, wait }
 import ./paint/camera { Camera }
 import ./paint/pen { Point }
-import ./playing { build, cell }
+import ./playing { build, cell, color_in }
 import ./rules/helpers { plot }
 
 with test_tabs
@@ -53,6 +53,18 @@ test "a tower's shadow crosses the lawn on the side away from the sun" {
   before = settled_color(tab, lawn)
   build(tab, "A3=5")
   expect settled_color(tab, lawn).g < before.g - 40
+}
+
+test "a pin turns red while the plan breaks its mark" {
+  tab = open_model()
+  view_from = Camera(3, 5, Angle {})
+  radius = 2.6 + 0.045 * view_from.scale
+  for (height, expected) in [(2, "#fffdf6"), (5, "#f0382c")] {
+    build(tab, "C3={height}")
+    wait(1200ms)
+    foot = view_from.project(view_from.place_of(plot("C3")), F64(height))
+    expect color_in(tab, "#model", camera.size.0, foot.x, foot.y - 4.25 * radius) == expected
+  }
 }
 
 test "a tap selects the tower in front" {

@@ -16,6 +16,13 @@ test "the model counts only the light that the plan makes certain" {
   expect tab.texts(css(".legend li")) == ["6 sunny", "3 shaded"]
 }
 
+test "a city's roofs are counted under its own season's sun" {
+  tab = open_tab("/?town=city-1")
+
+  // Column A and row 6 face the sun in the northeast, and nothing can shade C4, D5 or F5.
+  expect tab.texts(css(".legend li")) == ["14 sunny", "0 shaded", "22 undecided"]
+}
+
 test "a win plays the day through, unless the player takes the sun" {
   set_time_limit(2m)
   tab = open_tab("/")

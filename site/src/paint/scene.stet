@@ -46,9 +46,9 @@ pub data Scene {
   is_won: Bool,
 }
 
-pub fn Scene.new(game: Game, season: Season, selected: Plot, now: Pose, angle: Angle) -> Scene {
+pub fn Scene.new(game: Game, selected: Plot, now: Pose, angle: Angle) -> Scene {
   view_from = Camera(game.side(), game.puzzle.evidence.tallest, angle)
-  time = now.whole_time()
+  (season, time) = (game.puzzle.evidence.season, now.whole_time())
   sun = season.sun_at(time)
   towers = plots(game.side()).map(plot => {
     range = game.plan.at(plot)

@@ -1,6 +1,7 @@
+import ../rules/clue { Hour }
 import ../rules/generator { generate }
 import ../rules/helpers { plot }
-import ../rules/level { TownId }
+import ../rules/level { Level, TownId }
 import ../rules/plan { Range, exactly }
 
 // The first hamlet, where A3 has 5 floors and B3 is wrongly thought to have 4 or 5.
@@ -8,7 +9,7 @@ fn towers_at(time: Time) -> List<Tower> {
   var game = Game(generate(TownId { level: :hamlet, number: 1 }))
   game.set(plot("A3"), exactly(5))
   game.set(plot("B3"), Range { low: 4, high: 5 })
-  shown = Scene(game, :spring, plot("A1"), Pose.at_rest(game.plan, time), Angle {})
+  shown = Scene(game, plot("A1"), Pose.at_rest(game.plan, time), Angle {})
   shown.towers.sorted_by(it => it.plot.name())
 }
 
@@ -25,4 +26,23 @@ test "pins show a sketch's marks at just its time" {
 test "a tower has its range, and the shadow of its neighbor" {
   found = towers_at(6).filter(it => it.plot == plot("B3"))
   expect found.map(it => (it.low, it.high, it.shadow_line)) == [(4.0, 5.0, 4.0)]
+}
+
+test "at each sketch's time, a finished model has the light that the sketch marks" {
+  made = generate(TownId {
+    level: each(Level.hamlet, Level.village, Level.borough, Level.city),
+    number: 1,
+  })
+
+  game = Game.resumed(made, plots(made.answer.side).map(it => exactly(made.answer.at(it))))
+  for hour in Hour.all {
+    shown = Scene(game, plot("A1"), Pose.at_rest(game.plan, day.time_of(hour)), Angle {})
+    for mark in made.evidence.marks_in(hour) {
+      expect shown.towers.any(
+        it => it.plot == mark.roof
+          and it.light == mark.light
+          and it.mark == (mark.light, Verdict.met)
+      )
+    }
+  }
 }
