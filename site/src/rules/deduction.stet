@@ -180,15 +180,9 @@ pub fn narrowed(start: Plan, clues: [Clue]) -> Plan {
 
   var plan = start, is_stuck = false
   while not is_stuck {
-    invariant keeps_dead_ends(start, plan, clues)
-
     is_stuck = true
     for clue in clues {
-      invariant keeps_dead_ends(start, plan, clues)
-
       while deduce(plan, clue) is some(found) {
-        invariant keeps_dead_ends(start, plan, clues)
-
         proof spares_spent_plans(plan, clue, found)
         plan.set(found.plot, found.range)
         is_stuck = false

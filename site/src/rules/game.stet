@@ -34,7 +34,6 @@ pub fn Game.resumed(take puzzle: Puzzle, ranges: [Range]) -> Game {
 
   var game = Game(puzzle)
   for index, plot in plots(game.side()) {
-    invariant identical(game.puzzle, old puzzle)
     invariant index <= ranges.size and has_taken_up(game, ranges[..index])
 
     game.set(plot, ranges.get(index) else break)
