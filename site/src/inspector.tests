@@ -37,6 +37,8 @@ test "a city's words and captions follow its diagonal suns" {
   expect reading(tab)
     == "D1 is shaded in the morning. "
       + "So C2 is at least 2 taller, B3 at least 3 taller or A4 at least 4 taller."
+  tab.click(cell("F1"))
+  expect reading(tab).ends_with("B5 at most 4 taller and A6 at most 5 taller.")
   tab.click(cell("A4"))
   tab.press("e")
   expect reading(tab) == "A4 is sunny in the evening. So B5 is no taller and C6 at most 1 taller."
