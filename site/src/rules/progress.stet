@@ -1,6 +1,7 @@
 // What the browser remembers between visits.
 import json { Json }
 import ./game { Game }
+import ./grid { plots }
 import ./level { Level, TownId }
 import ./plan { Range }
 
@@ -58,5 +59,6 @@ pub fn survives_saving(take progress: Progress, town: TownId, game: Game) -> Boo
   claim result
 
   progress.record(town, game.ranges(), game.is_won())
-  Game.resumed(game.puzzle, progress.ranges_of(town)).ranges() == game.ranges()
+  resumed = Game.resumed(game.puzzle, progress.ranges_of(town))
+  plots(game.side()).all(plot => resumed.plan.at(plot) == game.plan.at(plot))
 }
