@@ -52,6 +52,15 @@ test "a tower leads to the marked roofs that it could shade" {
   expect reading(tab).starts_with("C3 is shaded") and tab.count(css(".behind")) == 0
 }
 
+test "a tower doesn't lead to a mark whose ray is too high for it" {
+  tab = open_tab("/")
+  tab.click(cell("B1"))
+  tab.press("n")
+
+  // B3 is marked at noon too, but its ray is at least five floors up when it passes B1.
+  expect tab.texts(css(".behind button")) == ["B2"]
+}
+
 // Counts the built floors in a hamlet's side view, at `x` of its 220 units.
 fn floors_drawn(tab: BrowserTab, x: F64) -> Size {
   [152.0, 126.0, 100.0, 75.0, 49.0].count(y => color_in(tab, "#profile", 220.0, x, y) == "#e4d6b8")
