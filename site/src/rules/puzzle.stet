@@ -75,6 +75,11 @@ pub fn Evidence.marks_behind(self, plot: Plot, hour: Hour) -> List<Clue> {
     if would_shade(plot, @tallest - 1, mark.roof, mark.sun, @side()) { result.has(mark) }
   }
 
+  // A player is never sent to a mark that says nothing about the tower.
+  claim every mark in result {
+    @marks_in(hour).has(mark) and would_shade(plot, @tallest - 1, mark.roof, mark.sun, @side())
+  }
+
   @clues.filter(
     clue => clue.hour == hour and clue.sun.crossings(clue.roof, @side()).any(it => it.plot == plot)
   )
