@@ -1,7 +1,7 @@
 // A clue is one roof that one of the sketches marks as sunny or shaded.
 import ./grid { Height, Plot, Side, Town, is_within_limit }
 import ./plan { Plan, allows, certain_light }
-import ./sun { Light, Sun, is_shaded }
+import ./sun { Light, Sun, is_shaded, would_shade }
 
 pub table Hour | title: Str {
   morning      | "Morning"
@@ -19,6 +19,12 @@ pub fn Clue.is_true_of(self, town: Town) -> Bool {
   claim result == fits(town, self)
 
   @roof.is_within(town.side) and @sun.light_on(town, @roof) == @light
+}
+
+pub fn Clue.could_be_shaded_by(self, tower: Plot, side: Side, tallest: Height) -> Bool {
+  claim result == would_shade(tower, tallest - 1, @roof, @sun, side)
+
+  @sun.crossings_in_reach(@roof, side, tallest).any(it => it.plot == tower)
 }
 
 // Compares a tower with a marked roof, by how many floors taller it is.

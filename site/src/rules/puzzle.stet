@@ -68,7 +68,7 @@ spec fn looks_right(town: Town, evidence: Evidence) -> Bool {
   }
 }
 
-// The marks in one sketch whose rays pass over a plot.
+// The marks in one sketch whose roofs the tower on a plot could shade.
 pub fn Evidence.marks_behind(self, plot: Plot, hour: Hour) -> List<Clue> {
   // No mark that the tower could affect is left out.
   claim every mark in @marks_in(hour) {
@@ -80,9 +80,7 @@ pub fn Evidence.marks_behind(self, plot: Plot, hour: Hour) -> List<Clue> {
     @marks_in(hour).has(mark) and would_shade(plot, @tallest - 1, mark.roof, mark.sun, @side())
   }
 
-  @clues.filter(
-    clue => clue.hour == hour and clue.sun.crossings(clue.roof, @side()).any(it => it.plot == plot)
-  )
+  @marks_in(hour).filter(mark => mark.could_be_shaded_by(plot, @side(), @tallest))
 }
 
 pub fn Evidence.starting_plan(self) -> Plan {
