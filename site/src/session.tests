@@ -28,6 +28,18 @@ test "choosing the level that's open loses nothing" {
   expect tab.is_enabled("Undo") and tab.is_disabled("Previous number")
 }
 
+test "choosing the level that's open loses nothing, though another tab has another town of it" {
+  set_time_limit(2m)
+  tab = open_tab("/")
+  build(tab, "A1=2")
+  tab.click("Start over")
+  _ = open_tab("/?town=hamlet-7")
+  tab.click("Hamlet")
+  expect town_shown(tab) == "Hamlet No. 1"
+  tab.click("Undo")
+  expect heights(tab) == "2 1–5 1 1–5 5 1–5 1–5 1–5 1–5"
+}
+
 test "a win is counted once, and stays when the town is played again" {
   set_time_limit(2m)
   tab = open_tab("/")
