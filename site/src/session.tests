@@ -1,5 +1,7 @@
+import json
 import test_tabs { BrowserTab, css, open_blank_tab, open_tab }
 import ./playing { build, cell, fresh_hamlet, heights, solve_hamlet }
+import ./rules/level { Level }
 
 with test_tabs
 
@@ -124,4 +126,24 @@ test "tabs share a town's plan, and leave each other's towns alone" {
   expect town_shown(three) == "Village No. 1" and three.is_enabled("Undo")
   three.reload()
   expect heights(three).starts_with("4 1–6")
+}
+
+test "whichever other town was saved last, pressing what's already chosen changes nothing" {
+  set_time_limit(3m)
+  here = each(Level.hamlet, Level.village, Level.borough, Level.city)
+  tab = open_tab("/?town={here.name}-2")
+  tab.set_frame_rate(1)
+  for _ in 0..2 { tab.click(css(".guide button")) }
+  expect tab.is_enabled("Undo")
+
+  before = tab.screen()
+  for elsewhere in Level.all {
+    var theirs = json.decode<Progress>(tab.stored(:local, "progress") else "")
+    theirs.record(TownId { level: elsewhere, number: 3 }, [], false)
+    tab.store(:local, "progress", json.encode(theirs))
+    for group in [".levels", ".sketches", ".board"] {
+      tab.click(css("{group} [aria-pressed=true]"))
+      expect tab.screen() == before
+    }
+  }
 }
