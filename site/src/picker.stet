@@ -11,7 +11,7 @@ pub view Picker() {
         aria-label={if wins > 0 { "{it.title}, {wins} restored" } else { it.title }}
         aria-pressed={session.town.level == it}
         data-tip="{it.side} by {it.side}, in {it.season.name}"
-        on.click={session.open(session.progress.latest_at(it))}
+        on.click={session.open_level(it)}
       >
         {it.title}
         if wins > 0 { <span class="wins">"{wins}"</span> }

@@ -7,7 +7,7 @@ import ./rules/day { Time, dusk, hour_at, nearest_hour, time_of }
 import ./rules/game { Game, Hint }
 import ./rules/generator { generate }
 import ./rules/grid { Plot }
-import ./rules/level { TownId }
+import ./rules/level { Level, TownId }
 import ./rules/plan { Range }
 import ./rules/progress { Progress }
 
@@ -47,6 +47,11 @@ pub fn open(id: TownId) {
   take_up(resume(id))
   select(@current.first_marked_roof())
   show_hour(:morning)
+}
+
+// The save's latest town at the open level may be another tab's.
+pub fn open_level(chosen: Level) {
+  if chosen != @town.level { open(@progress.latest_at(chosen)) }
 }
 
 fn take_up(take other: Game) {

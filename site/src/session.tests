@@ -1,7 +1,6 @@
 import json
 import test_tabs { BrowserTab, css, open_blank_tab, open_tab }
 import ./playing { build, cell, fresh_hamlet, heights, solve_hamlet }
-import ./rules/level { Level }
 
 with test_tabs
 
