@@ -93,6 +93,15 @@ test "a drag turns the model without selecting anything, and the view can be res
   expect roof_color(tab, "A1", 1.0) == "gold"
 }
 
+test "the keys turn the model too" {
+  tab = open_model()
+  expect roof_color(tab, "A1", 1.0) == "gold"
+  for _ in 0..12 { tab.press("d") }
+
+  // After half a turn, C3 is where A1 was.
+  expect roof_color(tab, "A1", 1.0) == "gray"
+}
+
 test "an interrupted touch selects nothing, and the next tap works" {
   tab = open_model()
   spot = spot_on(tab, "A1", 1.0)
