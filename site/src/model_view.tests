@@ -1,4 +1,4 @@
-import test_tabs { BrowserTab, TestColor, css, open_tab, wait }
+import test_tabs { BrowserTab, TestColor, css, open_tab, role, wait }
 import ./paint/camera { Camera }
 import ./paint/pen { Point }
 import ./playing { build, cell, color_in }
@@ -100,6 +100,37 @@ test "the keys turn the model too" {
 
   // After half a turn, C3 is where A1 was.
   expect roof_color(tab, "A1", 1.0) == "gray"
+}
+
+// The colors at twelve spots across the town.
+fn glimpse(tab: BrowserTab) -> List<Text> {
+  List.filled_by(12, spot => {
+    color_in(tab, "#model", camera.size.0, F64(215 + 70 * (spot % 4)), F64(190 + 70 * (spot / 4)))
+  })
+}
+
+test "each way of dragging the model has a key that does just the same, wherever the focus is" {
+  set_time_limit(3m)
+  (key, across, down) = each(("a", -1.0, 0.0), ("d", 1.0, 0.0), ("w", 0.0, -1.0), ("s", 0.0, 1.0))
+  tab = open_model()
+  wait(1200ms)
+  at_first = glimpse(tab)
+  tab.point_at(model, 250.0, 200.0)
+  tab.pointer_down()
+  tab.point_at(model, 250.0 + 136.0 * across, 200.0 + 136.0 * down)
+  tab.pointer_up()
+  (dragged, words) = (glimpse(tab), tab.screen())
+  expect dragged != at_first
+
+  tab.press_in("Reset the view", "enter")
+  expect glimpse(tab) == at_first
+
+  // These are the controls that have keys of their own.
+  for control in ["Sun", cell("B3"), role(:tab, "Morning"), "At most"] {
+    tab.press_in(control, key)
+  }
+
+  expect glimpse(tab) == dragged and tab.screen() == words
 }
 
 test "an interrupted touch selects nothing, and the next tap works" {
