@@ -1,6 +1,7 @@
 // The keyboard's shortcuts.
 import widgets/shortcuts { Command, Keys }
 import ./board
+import ./model_view { Nudge }
 import ./rules/clue { Hour }
 import ./rules/grid { Height }
 import ./rules/plan { Range, exactly }
@@ -12,6 +13,7 @@ pub type Order =
   | at_most(Height)
   | erase
   | show(Hour)
+  | nudge(Nudge)
   | undo
   | redo
 
@@ -36,6 +38,10 @@ pub fn general_commands() -> List<Command<Order>> {
     command(:show(:morning), "Morning", "m"),
     command(:show(:noon), "Noon", "n"),
     command(:show(:evening), "Evening", "e"),
+    command(:nudge(:left), "Turn the model left", "a"),
+    command(:nudge(:right), "Turn the model right", "d"),
+    command(:nudge(:back), "Tilt the model back", "w"),
+    command(:nudge(:forward), "Tilt the model forward", "s"),
     command(:undo, "Undo", "mod+z"),
     command(:redo, "Redo", "mod+shift+z"),
   ]
@@ -56,6 +62,7 @@ fn carry_out(order: Order) {
     :at_most(high) => session.set_range(plot, Range { low: min(high, range.low), high })
     :erase => session.reopen(plot)
     :show(hour) => session.show_hour(hour)
+    :nudge(way) => model_view.nudge(way)
     :undo => session.step_back()
     :redo => session.step_forward()
   }

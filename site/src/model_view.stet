@@ -8,6 +8,14 @@ import ./paint/pose { Pose }
 import ./paint/scene { Scene }
 import ./session
 
+// A key moves the model as a drag of so many pixels would.
+pub table Nudge | across: F64 | down: F64 {
+  left          | -34.0       | 0.0
+  right         | 34.0        | 0.0
+  back          | 0.0         | -34.0
+  forward       | 0.0         | 34.0
+}
+
 var angle = Angle {}
 var pointers = gestures.Pointers.new()
 var now = Pose.empty(session.current.side())
@@ -32,6 +40,8 @@ task glide {
     last_frame = frame
   }
 }
+
+pub fn nudge(way: Nudge) { @angle.follow(way.across, way.down) }
 
 pub view Model() {
   <Drawing
