@@ -101,6 +101,25 @@ test "each kind of change is saved" {
   }
 }
 
+// Of the areas, only :unsent is put back after a crash. slow/killed_browser.py tries a real one.
+test "no plan, win or choice of town relies on storage that a crash can take" {
+  set_time_limit(2m)
+  tab = open_tab("/")
+  solve_hamlet(tab)
+  tab.click("Next town")
+  build(tab, "A1=2")
+  played = heights(tab)
+
+  for area in test_tabs.TabStorageArea.all.filter(it => it != :unsent) {
+    for key in tab.stored_keys(area) { tab.store(area, key, none, is_heard: false) }
+  }
+
+  tab.visit("/")
+  expect town_shown(tab) == "Hamlet, 1 restored No. 2" and heights(tab) == played
+  tab.click("Previous number")
+  expect tab.is_visible("The town stands again")
+}
+
 test "a bad link and a damaged save lead to the first town" {
   tab = open_blank_tab()
   tab.store(:local, "progress", `{"visits": 7}`)
