@@ -11,7 +11,13 @@ import ./rules/level { Level, TownId }
 import ./rules/plan { Range }
 import ./rules/progress { Progress }
 
-live saved = storage.slot("progress", Progress {}, on.outside_change: follow_other_tab())
+// What the first version saved stands in until this one has saved.
+live first_saved = storage.slot("progress", Progress {})
+
+// Nothing is sent anywhere, but :unsent is the one area that outlasts a crash of the browser.
+live saved =
+  storage.slot("progress", @first_saved.value, area: :unsent, on.outside_change: follow_other_tab())
+
 pub live progress = @saved.value
 
 pub var town = TownId.from_slug(router.query("town") else "") else @progress.latest()

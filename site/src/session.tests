@@ -1,5 +1,5 @@
 import json
-import test_tabs { BrowserTab, css, open_blank_tab, open_tab }
+import test_tabs { BrowserTab, TabStorageArea, css, open_blank_tab, open_tab }
 import ./playing { build, cell, fresh_hamlet, heights, solve_hamlet }
 
 with test_tabs
@@ -81,7 +81,27 @@ test "a plan that the first version saved still opens, and is saved in the same 
   expect heights(tab) == "2–4 5 1 1–2 5 3–5 1–5 3 1–4"
   expect town_shown(tab) == "Hamlet, 1 restored No. 1"
   build(tab, "A1=4")
-  expect tab.stored(:local, "progress") == save.replace(`"low":2`, `"low":4`)
+  expect tab.stored(:unsent, "progress") == save.replace(`"low":2`, `"low":4`)
+}
+
+test "every town that the first version saved is carried over once, and its save is left alone" {
+  set_time_limit(2m)
+  var earlier = Progress {}
+  earlier.record(TownId { level: :village, number: 1 }, [Range { low: 3, high: 4 }], true)
+  earlier.record(TownId { level: :hamlet, number: 1 }, [Range { low: 2, high: 4 }], false)
+  tab = open_blank_tab()
+  tab.store(:local, "progress", json.encode(earlier))
+  tab.set_storage_full(each(false, true))
+  tab.visit("/")
+  expect heights(tab).starts_with("2–4 1–5")
+
+  tab.set_storage_full(false)
+  tab.click("Start over")
+  tab.reload()
+  expect heights(tab) == fresh_hamlet
+  tab.click("Village, 1 restored")
+  expect heights(tab).starts_with("3–4 1–6")
+  expect tab.stored(:local, "progress") == json.encode(earlier)
 }
 
 test "each kind of change is saved" {
@@ -110,7 +130,7 @@ test "no plan, win or choice of town relies on storage that a crash can take" {
   build(tab, "A1=2")
   played = heights(tab)
 
-  for area in test_tabs.TabStorageArea.all.filter(it => it != :unsent) {
+  for area in TabStorageArea.all.filter(it => it != :unsent) {
     for key in tab.stored_keys(area) { tab.store(area, key, none, is_heard: false) }
   }
 
@@ -123,6 +143,9 @@ test "no plan, win or choice of town relies on storage that a crash can take" {
 test "a bad link and a damaged save lead to the first town" {
   tab = open_blank_tab()
   tab.store(:local, "progress", `{"visits": 7}`)
+  tab.visit("/?town=city-0")
+  expect heights(tab) == fresh_hamlet
+  tab.store(:unsent, "progress", `{"visits": 7}`, is_heard: false)
   tab.visit("/?town=city-0")
   expect heights(tab) == fresh_hamlet
 }
@@ -156,9 +179,9 @@ test "whichever other town was saved last, pressing what's already chosen change
 
   before = tab.screen()
   for elsewhere in Level.all {
-    var theirs = json.decode<Progress>(tab.stored(:local, "progress") else "")
+    var theirs = json.decode<Progress>(tab.stored(:unsent, "progress") else "")
     theirs.record(TownId { level: elsewhere, number: 3 }, [], false)
-    tab.store(:local, "progress", json.encode(theirs))
+    tab.store(:unsent, "progress", json.encode(theirs))
     for group in [".levels", ".sketches", ".board"] {
       tab.click(css("{group} [aria-pressed=true]"))
       expect tab.screen() == before
