@@ -1,6 +1,6 @@
 // A puzzle, and a player's plan for it.
 import ./clue { Clue, fits }
-import ./deduction { Deduction, deduce, follows, has_true_reason, is_narrower }
+import ./deduction { Deduction, can_meet, deduce, follows, has_true_reason, is_narrower }
 import ./grid { Plot, Side, Town, plots }
 import ./plan { Plan, Range, allows, exactly, is_settled, tallest_town }
 import ./puzzle { Puzzle, explains }
@@ -83,6 +83,9 @@ pub fn Game.broken_clues(self) -> List<Clue> {
   claim every clue in @puzzle.evidence.clues {
     result.has(clue) or any town: Town { allows(@plan, town) and fits(town, clue) }
   }
+
+  // Whatever else is wrong, a mark that the ranges could still meet is never blamed.
+  claim every clue in result { @puzzle.evidence.shows(clue) and not can_meet(@plan, clue) }
 
   prove allows(@plan, tallest_town(@plan))
   @puzzle.evidence.clues.filter(clue => clue.verdict(@plan) == :broken)
