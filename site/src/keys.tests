@@ -1,4 +1,4 @@
-import test_tabs { open_tab }
+import test_tabs { open_tab, wait }
 import ./playing { cell, heights }
 
 with test_tabs
@@ -29,4 +29,21 @@ test "the sun slider keeps its arrow keys" {
   tab = open_tab("/")
   tab.press_in("Sun", "right")
   expect tab.value("Sun") == "7" and tab.attribute(cell("B3"), "aria-pressed") == "true"
+}
+
+test "a sign waits for its digit while the player thinks" {
+  tab = open_tab("/")
+  tab.set_frame_rate(1)
+  tab.click(cell("A1"))
+  tab.press(">")
+  wait(1m)
+  tab.press("3")
+  expect heights(tab).starts_with("3–5 ") and not tab.is_visible("A sketch disagrees")
+
+  for key in [">", "<"] { tab.press(key) }
+  wait(10s)
+  tab.press("4")
+  expect heights(tab).starts_with("3–4 ")
+  tab.click("Undo")
+  expect heights(tab).starts_with("3–5 ")
 }
