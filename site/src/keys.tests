@@ -1,3 +1,4 @@
+import random
 import test_tabs { open_tab, wait }
 import ./playing { cell, heights }
 
@@ -46,4 +47,51 @@ test "a sign waits for its digit while the player thinks" {
   expect heights(tab).starts_with("3–4 ")
   tab.click("Undo")
   expect heights(tab).starts_with("3–5 ")
+}
+
+// What keys do to the first hamlet's top row, where C1 is given. It has no clock.
+data TopRow {
+  ranges: List<(Int, Int)> = [(1, 5), (1, 5), (1, 1)],
+  column: Int = 0,
+  sign: Text = "",
+}
+
+fn TopRow.press(edit self, key: Str) {
+  sign = replace(edit @sign, "")
+  if key == "left" { @column = max(@column - 1, 0) }
+  if key == "right" { @column = min(@column + 1, 2) }
+  if @column == 2 { return }
+
+  if key is ">" | "<" { @sign = key }
+  if key is "x" | "shift" { @sign = sign }
+  if key == "backspace" { @ranges[@column] = (1, 5) }
+  if key.to_int() is some(digit) and 1 <= digit <= 5 {
+    (low, high) = @ranges[@column]
+    @ranges[@column] = match sign {
+      ">" => (digit, max(digit, high))
+      "<" => (min(digit, low), digit)
+      else => (digit, digit)
+    }
+  }
+}
+
+fn TopRow.labels(self) -> Text {
+  @ranges.map(((low, high)) => if low == high { "{low} " } else { "{low}–{high} " }).join("")
+}
+
+test "keys do the same to the plan, however long the pauses between them" (seed: u32) {
+  set_time_limit(3m)
+  choices =
+    "> > > > < < < < 0 1 2 2 3 3 4 4 5 6 left right backspace escape n a x shift".words().list()
+  var rng = random.new(seed), row = TopRow {}
+  tab = open_tab("/")
+  tab.set_frame_rate(1)
+  tab.click(cell("A1"))
+  for _ in 0..40 {
+    key = choices[rng.below(choices.size)]
+    tab.press(key)
+    row.press(key)
+    wait([0s, 2s, 10m][rng.below(3)])
+    expect heights(tab).starts_with(row.labels())
+  }
 }
