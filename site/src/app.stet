@@ -4,6 +4,7 @@ import ./desk { Desk }
 import ./help { Help }
 import ./keys
 import ./picker { Picker }
+import ./session
 import ./sketches { Sketches }
 import ./stage { Stage }
 
@@ -24,6 +25,7 @@ view Page() {
       <Desk/>
     </main>
     if @shows_help { <Help on.close={@shows_help = false}/> }
-    <tooltips.Tooltips/>
+    // A tooltip would take the Escape that's meant to end a wait.
+    if session.awaited is none { <tooltips.Tooltips/> }
   </div>
 }

@@ -37,6 +37,7 @@ pub fn move_selection(event: KeyEvent) {
   }
 
   event.prevent_default()
+  session.end_wait()
   from = session.selected
   next = plot_at(from.column + across, from.row + down, session.current.side()) else return
   session.select(next)

@@ -1,6 +1,7 @@
 /* The height is fixed so that nothing jumps when a given tower is selected. */
 .editor { grid-area: editor; display: grid; gap: 6px; align-content: start; min-height: 7rem; }
 h3 { font: 600 1.05rem / 1.75rem var(--font-heading); }
+.wait .badge { background: var(--gold); color: var(--night); font-size: 0.8rem; font-weight: 700; }
 
 .scale { display: grid; grid-template-columns: repeat(var(--count), 1fr); row-gap: 6px; }
 

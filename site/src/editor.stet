@@ -33,6 +33,12 @@ view Controls(plot: Plot, range: Range) {
 
   <div class="row">
     <h3>"{plot.name()} has {floors_in(@shown)}"</h3>
+    // A screen reader announces a status only if it was there before its words.
+    <span class="wait" role="status">
+      if session.awaited is some(bound) {
+        <span class="badge">"{plot.name()}: {wording.bound_words(bound)}…"</span>
+      }
+    </span>
     <button
       class="ghost small end"
       disabled={range == session.evidence.starting_range(plot)}

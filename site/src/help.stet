@@ -45,8 +45,11 @@ pub view Help(on.close) {
     </ul>
     <details>
       <summary>"Keys"</summary>
-      <p>"The arrow keys move around the plan. Any height works in place of 3."</p>
-      <shortcuts.Sheet commands={keys.height_commands(3) + keys.general_commands()}/>
+      <p>
+        "The arrow keys move around the plan. Any height works in place of 3, and > and < wait "
+        "for it as long as you like."
+      </p>
+      <shortcuts.Sheet commands={keys.examples()}/>
     </details>
     <footer><button class="primary" on.click={on.close()}>"Back to the square"</button></footer>
   </dialog.Dialog>

@@ -4,35 +4,34 @@ import ./board
 import ./model_view { Nudge }
 import ./rules/clue { Hour }
 import ./rules/grid { Height }
-import ./rules/plan { Range, exactly }
+import ./rules/plan { Bound, exactly }
 import ./session
 
-pub type Order =
-  | exactly(Height)
-  | at_least(Height)
-  | at_most(Height)
-  | erase
-  | show(Hour)
-  | nudge(Nudge)
-  | undo
-  | redo
+pub type Order = digit(Int) | sign(Bound) | cancel | erase | show(Hour) | nudge(Nudge) | undo | redo
 
 var listener = shortcuts.Listener()
 
+// Each is one key, since the listener forgets a sequence such as "> 3" if the player pauses in it.
 live commands = general_commands()
-  + List.filled_by(session.evidence.tallest, index => height_commands(index + 1)).flat_map(it => it)
+  + List.filled_by(10, digit => command(:digit(digit), "{digit} floors", "{digit}"))
+  + [command(:sign(:at_least), "At least", ">"), command(:sign(:at_most), "At most", "<")]
+  + if session.awaited is none { [] } else { [cancel_command()] }
 
 fn command(id: Order, label: Str, keys: Keys) -> Command<Order> { Command { id, label, keys } }
 
-pub fn height_commands(height: Height) -> List<Command<Order>> {
+// The commands as the help lists them, with one digit to stand for all.
+pub fn examples() -> List<Command<Order>> {
   [
-    command(:exactly(height), "Exactly {height} floors", "{height}"),
-    command(:at_least(height), "At least {height} floors", "> {height}"),
-    command(:at_most(height), "At most {height} floors", "< {height}"),
-  ]
+    command(:digit(3), "Exactly 3 floors", "3"),
+    command(:sign(:at_least), "At least 3 floors", "> 3"),
+    command(:sign(:at_most), "At most 3 floors", "< 3"),
+    cancel_command(),
+  ] + general_commands()
 }
 
-pub fn general_commands() -> List<Command<Order>> {
+fn cancel_command() -> Command<Order> { command(:cancel, "Cancel > or <", "escape") }
+
+fn general_commands() -> List<Command<Order>> {
   [
     command(:erase, "Erase", "backspace"),
     command(:show(:morning), "Morning", "m"),
@@ -54,16 +53,22 @@ pub fn press(event: KeyEvent) {
 }
 
 fn carry_out(order: Order) {
-  plot = session.selected
-  range = session.current.plan.at(plot)
+  awaited = session.awaited
+  session.end_wait()
   match order {
-    :exactly(height) => session.set_range(plot, exactly(height))
-    :at_least(low) => session.set_range(plot, Range { low, high: max(low, range.high) })
-    :at_most(high) => session.set_range(plot, Range { low: min(high, range.low), high })
-    :erase => session.reopen(plot)
+    :digit(digit) => if 1 <= digit <= session.evidence.tallest { enter(digit, awaited) }
+    :sign(bound) => session.wait_for_digit(bound)
+    :cancel => {}
+    :erase => session.reopen(session.selected)
     :show(hour) => session.show_hour(hour)
     :nudge(way) => model_view.nudge(way)
     :undo => session.step_back()
     :redo => session.step_forward()
   }
+}
+
+fn enter(height: Height, bound: Bound?) {
+  plot = session.selected
+  range = session.current.plan.at(plot)
+  session.set_range(plot, bound.map(it => range.bounded(it, height)) else exactly(height))
 }

@@ -1,8 +1,11 @@
 import random
-import test_tabs { open_tab, wait }
+import test_tabs { BrowserTab, css, open_tab, role, wait }
 import ./playing { cell, heights }
 
 with test_tabs
+
+// What the page, and so a screen reader, says of a sign that's waiting for its digit.
+fn waiting(tab: BrowserTab) -> Text { tab.texts(css(".wait[role=status]")).join("") }
 
 test "the game can be played by keys alone, from the moment that it opens" {
   tab = open_tab("/")
@@ -32,21 +35,99 @@ test "the sun slider keeps its arrow keys" {
   expect tab.value("Sun") == "7" and tab.attribute(cell("B3"), "aria-pressed") == "true"
 }
 
-test "a sign waits for its digit while the player thinks" {
+fn open_waiting() -> BrowserTab {
   tab = open_tab("/")
   tab.set_frame_rate(1)
   tab.click(cell("A1"))
   tab.press(">")
+  tab
+}
+
+test "a sign waits for its digit while the player thinks" {
+  tab = open_waiting()
+  expect waiting(tab) == "A1: at least…"
   wait(1m)
+  expect waiting(tab) == "A1: at least…"
   tab.press("3")
+  expect waiting(tab) == ""
   expect heights(tab).starts_with("3–5 ") and not tab.is_visible("A sketch disagrees")
 
   for key in [">", "<"] { tab.press(key) }
   wait(10s)
+  expect waiting(tab) == "A1: at most…"
   tab.press("4")
   expect heights(tab).starts_with("3–4 ")
   tab.click("Undo")
   expect heights(tab).starts_with("3–5 ")
+}
+
+test "Escape, a digit that's no height, and any other shortcut end the wait and set nothing" {
+  set_time_limit(2m)
+  tab = open_waiting()
+  for key in ["escape", "6", "0", "9", "n", "a", "up", "backspace", "ctrl+z"] {
+    expect waiting(tab) == "A1: at least…"
+    tab.press(key)
+    expect waiting(tab) == "" and heights(tab) == playing.fresh_hamlet and tab.is_disabled("Undo")
+    tab.press("3")
+    expect heights(tab).starts_with("3 ")
+    for again in ["ctrl+z", ">"] { tab.press(again) }
+  }
+
+  expect tab.texts(css(".time")) == ["Noon"] and tab.is_visible("Reset the view")
+}
+
+test "a sign is only for the plot that it was pressed on, and does nothing on a given one" {
+  tab = open_waiting()
+  tab.click(cell("B1"))
+  tab.press("5")
+  tab.click(cell("A2"))
+  tab.press("<")
+  tab.click(cell("A3"))
+  tab.press("5")
+  expect heights(tab) == "1–5 5 1 1–5 5 1–5 5 1–5 1–5"
+  tab.click(cell("C1"))
+  before = tab.screen()
+  tab.press(">")
+  expect tab.screen() == before
+}
+
+test "the wait ends when the plan or the town changes, even from another tab" {
+  set_time_limit(2m)
+  tab = open_waiting()
+  other = open_tab("/")
+  other.set_frame_rate(1)
+  for (player, label) in [
+    (tab, "Exactly 2"),
+    (tab, "Undo"),
+    (other, "Exactly 3"),
+    (tab, "Start over"),
+    (tab, "Next number"),
+  ] {
+    expect waiting(tab) == "A1: at least…"
+    player.click(label)
+    expect waiting(tab) == ""
+    tab.press(">")
+  }
+}
+
+test "the wait outlasts a look at another sketch, and another town's save" {
+  set_time_limit(2m)
+  tab = open_waiting()
+  for target in [role(:tab, "Noon"), cell("A1")] { tab.click(target) }
+  _ = open_tab("/?town=village-1")
+  tab.press("3")
+  expect heights(tab).starts_with("3–5 ")
+}
+
+test "Escape ends the wait whether or not a tooltip has had time to show" {
+  tab = open_waiting()
+  tab.hover("Village")
+  wait(each(0s, 5s))
+  for key in ["escape", "3"] { tab.press(key) }
+  expect heights(tab).starts_with("3 ")
+  tab.hover("City")
+  wait(5s)
+  expect tab.is_visible("6 by 6, in summer")
 }
 
 // What keys do to the first hamlet's top row, where C1 is given. It has no clock.
@@ -79,11 +160,11 @@ fn TopRow.labels(self) -> Text {
   @ranges.map(((low, high)) => if low == high { "{low} " } else { "{low}–{high} " }).join("")
 }
 
-test "keys do the same to the plan, however long the pauses between them" (seed: u32) {
+test "keys do the same to the plan, however long the pauses between them" {
   set_time_limit(3m)
   choices =
     "> > > > < < < < 0 1 2 2 3 3 4 4 5 6 left right backspace escape n a x shift".words().list()
-  var rng = random.new(seed), row = TopRow {}
+  var rng = random.new(each(0..4)), row = TopRow {}
   tab = open_tab("/")
   tab.set_frame_rate(1)
   tab.click(cell("A1"))

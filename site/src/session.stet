@@ -8,7 +8,7 @@ import ./rules/game { Game, Hint }
 import ./rules/generator { generate }
 import ./rules/grid { Plot }
 import ./rules/level { Level, TownId }
-import ./rules/plan { Range }
+import ./rules/plan { Bound, Range }
 import ./rules/progress { Progress }
 
 // What the first version saved stands in until this one has saved.
@@ -27,6 +27,9 @@ pub var selected = @current.first_marked_roof()
 pub var hint: Hint? = none
 pub var time: Time = time_of(:morning)
 
+// The bound that ">" or "<" has begun on the selected plot, while it waits for its digit.
+pub var awaited: Bound? = none
+
 pub live evidence = @current.puzzle.evidence
 pub live season = @evidence.season
 pub live hour = nearest_hour(@time)
@@ -44,6 +47,7 @@ pub live margins = @selected_mark.map(it => it.margins(@evidence.side(), @eviden
 // What's proved of a hint holds only for the plan that it was worked out from.
 tested claim @hint is none or @hint == @current.hint()
 tested claim @selected.is_within(@current.side())
+tested claim @awaited is none or not @evidence.is_given(@selected)
 
 fn resume(id: TownId) -> Game { Game.resumed(generate(id), @progress.ranges_of(id)) }
 
@@ -65,6 +69,7 @@ fn take_up(take other: Game) {
   @current = other
   @history.clear()
   @hint = none
+  end_wait()
 }
 
 // The address names the town, so that it can be sent to a friend.
@@ -81,7 +86,16 @@ fn follow_other_tab() {
   if theirs.plan != @current.plan { take_up(theirs) }
 }
 
-pub fn select(plot: Plot) { @selected = plot }
+pub fn select(plot: Plot) {
+  if plot != @selected { end_wait() }
+  @selected = plot
+}
+
+pub fn wait_for_digit(bound: Bound) {
+  if not @evidence.is_given(@selected) { @awaited = bound }
+}
+
+pub fn end_wait() { @awaited = none }
 
 pub fn move_sun(to: Time) {
   play_day.stop()
@@ -128,6 +142,7 @@ pub fn step_forward() {
 fn after_change() {
   play_day.stop()
   @hint = none
+  end_wait()
   save()
 }
 

@@ -2,13 +2,18 @@
 import ./rules/clue { Clue, Margin }
 import ./rules/day { Time }
 import ./rules/deduction { Deduction }
-import ./rules/plan { Plan, Range }
+import ./rules/plan { Bound, Plan, Range }
 import ./rules/sun { Light, Sun, unit }
 
 pub fn floors(count: Int) -> Text { count.with_noun("floor", "floors") }
 
 pub fn floors_in(range: Range) -> Text {
   if range.is_settled() { floors(range.low) } else { "{range.low} to {range.high} floors" }
+}
+
+pub table bound_words(bound: Bound) -> Str {
+  :at_least => "at least"
+  :at_most  => "at most"
 }
 
 pub fn direction(sun: Sun) -> Text {

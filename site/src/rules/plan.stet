@@ -16,6 +16,16 @@ pub fn Range.covers(self, other: Range) -> Bool {
   @has(other.low) and @has(other.high)
 }
 
+pub type Bound = at_least | at_most
+
+// Moves one end of the range. If that passes the other end, it takes it along.
+pub fn Range.bounded(self, bound: Bound, height: Height) -> Range {
+  match bound {
+    :at_least => Range { low: height, high: max(height, @high) }
+    :at_most => Range { low: min(height, @low), high: height }
+  }
+}
+
 pub fn Range.is_settled(self) -> Bool { @low == @high }
 
 pub fn Range.label(self) -> Text {
