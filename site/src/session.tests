@@ -1,5 +1,5 @@
 import json
-import test_tabs { BrowserTab, TabStorageArea, css, open_blank_tab, open_tab }
+import test_tabs { BrowserTab, TabStorageArea, css, open_blank_tab, open_tab, role }
 import ./playing { build, cell, fresh_hamlet, heights, solve_hamlet }
 
 with test_tabs
@@ -155,6 +155,31 @@ test "the game goes on when storage is full" {
   tab.set_storage_full(true)
   for key in ["3", "right", "2"] { tab.press(key) }
   expect heights(tab) == "1–5 1–5 1 1–5 5 1–5 1–5 3 2"
+}
+
+// Few frames make a test of several tabs much quicker.
+fn open_town(slug: Str) -> BrowserTab {
+  tab = open_tab("/?town={slug}")
+  tab.set_frame_rate(1)
+  tab
+}
+
+test "a failed save costs neither tab a move, whenever the room comes back" {
+  set_time_limit(2m)
+  (village, hamlet) = (open_town("village-1"), open_town("hamlet-1"))
+  hamlet.set_storage_full(true)
+  build(hamlet, "A1=4")
+  expect hamlet.has_text(role(:alert), "couldn't be saved")
+
+  // The tabs share their storage, so if it's still full, the village's save fails too.
+  hamlet.set_storage_full(each(true, false))
+  build(village, "A1=4")
+  hamlet.set_storage_full(false)
+  build(hamlet, "B1=5")
+  is_still_warning = [hamlet, village].any(tab => tab.screen().contains("couldn't be saved"))
+  for tab in [hamlet, village] { tab.reload() }
+  expect heights(hamlet).starts_with("4 5 1 ") and heights(village).starts_with("4 1–6 ")
+  expect not is_still_warning
 }
 
 test "tabs share a town's plan, and leave each other's towns alone" {
