@@ -1,4 +1,5 @@
 import json
+import random
 import test_tabs { BrowserTab, TabStorageArea, css, open_blank_tab, open_tab, role }
 import ./playing { build, cell, fresh_hamlet, heights, solve_hamlet }
 
@@ -180,6 +181,35 @@ test "a failed save costs neither tab a move, whenever the room comes back" {
   for tab in [hamlet, village] { tab.reload() }
   expect heights(hamlet).starts_with("4 5 1 ") and heights(village).starts_with("4 1–6 ")
   expect not is_still_warning
+}
+
+test "however two tabs play while storage fills and empties, every move is saved in the end" {
+  set_time_limit(3m)
+  (levels, plots) = (["Hamlet", "Village"], ["A1", "B1"])
+  tabs = [open_town("hamlet-1"), open_town("village-1")]
+  var rng = random.new(each(0..6)), shown = [0, 1], expected = [["1–5", "1–5"], ["1–6", "1–6"]]
+
+  // Each tab has a plot of its own in both towns, so no move replaces the other's.
+  for _ in 0..12 {
+    player = rng.below(2)
+    tabs[player].set_storage_full(rng.below(3) > 0)
+    if rng.below(2) == 0 {
+      shown[player] = 1 - shown[player]
+      tabs[player].click(levels[shown[player]])
+    } else {
+      height = ["1", "2", "3", "4", "5"][rng.below(5)]
+      build(tabs[player], "{plots[player]}={height}")
+      expected[shown[player]][player] = height
+    }
+  }
+
+  // Opening a third tab is the first save that's sure to work.
+  tabs[0].set_storage_full(false)
+  witness = open_town("hamlet-1")
+  for index, level in levels {
+    witness.click(level)
+    expect heights(witness).starts_with("{expected[index].join(" ")} ")
+  }
 }
 
 test "tabs share a town's plan, and leave each other's towns alone" {
