@@ -1,12 +1,13 @@
 // Chooses which town to play.
 import icons { Icon }
 import ./rules/level { Level }
+import ./saving
 import ./session
 
 pub view Picker() {
   <div class="segmented levels" role="group" aria-label="Size of town">
     for it in Level.all {
-      wins = session.progress.wins_at(it)
+      wins = saving.progress.wins_at(it)
       <button
         aria-label={if wins > 0 { "{it.title}, {wins} restored" } else { it.title }}
         aria-pressed={session.town.level == it}

@@ -9,18 +9,11 @@ import ./rules/generator { generate }
 import ./rules/grid { Plot }
 import ./rules/level { Level, TownId }
 import ./rules/plan { Bound, Range }
-import ./rules/progress { Progress }
+import ./saving
 
-// What the first version saved stands in until this one has saved.
-live first_saved = storage.slot("progress", Progress {})
+live other_tabs = storage.watch(saving.save_key, on.outside_change: follow_other_tab())
 
-// Nothing is sent anywhere, but :unsent is the one area that outlasts a crash of the browser.
-live saved =
-  storage.slot("progress", @first_saved.value, area: :unsent, on.outside_change: follow_other_tab())
-
-pub live progress = @saved.value
-
-pub var town = TownId.from_slug(router.query("town") else "") else @progress.latest()
+pub var town = TownId.from_slug(router.query("town") else "") else saving.progress.latest()
 pub var current = resume(@town)
 pub var history = undo.History<Game>.new()
 pub var selected = @current.first_marked_roof()
@@ -49,7 +42,7 @@ tested claim @hint is none or @hint == @current.hint()
 tested claim @selected.is_within(@current.side())
 tested claim @awaited is none or not @evidence.is_given(@selected)
 
-fn resume(id: TownId) -> Game { Game.resumed(generate(id), @progress.ranges_of(id)) }
+fn resume(id: TownId) -> Game { Game.resumed(generate(id), saving.progress.ranges_of(id)) }
 
 pub fn open(id: TownId) {
   if id == @town { return }
@@ -61,7 +54,7 @@ pub fn open(id: TownId) {
 
 // The save's latest town at the open level may be another tab's.
 pub fn open_level(chosen: Level) {
-  if chosen != @town.level { open(@progress.latest_at(chosen)) }
+  if chosen != @town.level { open(saving.progress.latest_at(chosen)) }
 }
 
 fn take_up(take other: Game) {
@@ -82,8 +75,12 @@ task remember_town {
 
 // The history is dropped, since Undo would otherwise erase the other tab's work.
 fn follow_other_tab() {
-  theirs = Game.resumed(@current.puzzle, @progress.ranges_of(@town))
+  saving.read_again()
+  theirs = Game.resumed(@current.puzzle, saving.progress.ranges_of(@town))
   if theirs.plan != @current.plan { take_up(theirs) }
+
+  // Since the other tab could save, there may be room again.
+  if saving.is_behind { save() }
 }
 
 pub fn select(plot: Plot) {
@@ -146,10 +143,7 @@ fn after_change() {
   save()
 }
 
-fn save() {
-  (id, ranges, has_won) = (@town, @current.ranges(), @is_won)
-  @saved.change(it => it.record(id, ranges, has_won))
-}
+fn save() { saving.save(@town, @current) }
 
 pub fn ask_for_hint() {
   @hint = @current.hint()

@@ -2,6 +2,7 @@ import json
 import random
 import test_tabs { BrowserTab, TabStorageArea, css, open_blank_tab, open_tab, role }
 import ./playing { build, cell, fresh_hamlet, heights, solve_hamlet }
+import ./rules/progress { Progress }
 
 with test_tabs
 
@@ -210,6 +211,42 @@ test "however two tabs play while storage fills and empties, every move is saved
     witness.click(level)
     expect heights(witness).starts_with("{expected[index].join(" ")} ")
   }
+}
+
+test "a win that couldn't be saved is kept through a new start and a change of town" {
+  set_time_limit(2m)
+  tab = open_town("hamlet-1")
+  tab.set_storage_full(true)
+  solve_hamlet(tab)
+  tab.click("Start over")
+  build(tab, "A1=2")
+  tab.click("Village")
+  tab.set_storage_full(false)
+  build(tab, "A1=4")
+  tab.reload()
+  tab.click("Hamlet, 1 restored")
+  expect heights(tab) == "2 1–5 1 1–5 5 1–5 1–5 1–5 1–5"
+}
+
+test "a move that couldn't be saved gives way to another tab's later move on the same plot" {
+  set_time_limit(2m)
+  (early, late) = (open_town("hamlet-1"), open_town("hamlet-1"))
+  early.set_storage_full(true)
+  build(early, "A1=2 B1=5")
+  early.set_storage_full(false)
+  build(late, "A1=4")
+  for tab in [early, late] { expect heights(tab).starts_with("4 5 1 ") }
+}
+
+test "a save keeps a town that this tab hasn't yet heard of" {
+  tab = open_town("hamlet-1")
+  var theirs = Progress {}
+  theirs.record(TownId { level: :village, number: 1 }, [Range { low: 3, high: 4 }], true)
+  tab.store(:unsent, "progress", json.encode(theirs), is_heard: false)
+  build(tab, "A1=2")
+  tab.reload()
+  tab.click("Village, 1 restored")
+  expect heights(tab).starts_with("3–4 ")
 }
 
 test "tabs share a town's plan, and leave each other's towns alone" {

@@ -34,7 +34,7 @@ pub fn Progress.record(edit self, town: TownId, ranges: [Range], is_won: Bool) {
   @visits.push(Visit { town, ranges, was_won })
 }
 
-fn Progress.has_won(self, town: TownId) -> Bool {
+pub fn Progress.has_won(self, town: TownId) -> Bool {
   @visits.any(it => it.town == town and it.was_won)
 }
 
@@ -53,12 +53,68 @@ pub fn Progress.wins_at(self, level: Level) -> Size {
   @visits.count(it => it.town.level == level and it.was_won)
 }
 
+// A plan that's waiting to be saved. `base` is the plan that it was meant to replace, so a saved
+// range that differs from that is a move that another tab has made since.
+pub data Draft { town: TownId, base: List<Range>, ranges: List<Range>, was_won: Bool }
+
+pub fn Draft.new(town: TownId, game: Game, saved: Progress, was_won: Bool = false) -> Draft {
+  // If no other tab has moved, the whole plan is saved.
+  claim result.town == town and result.merged_with(saved.ranges_of(town)) == game.ranges()
+
+  known = saved.ranges_of(town)
+  fresh = Game(game.puzzle).ranges()
+  Draft {
+    town,
+    base: List.filled_by(fresh.size, index => known.get(index) else fresh[index]),
+    ranges: game.ranges(),
+    was_won: was_won or game.is_won(),
+  }
+}
+
+fn Draft.merged_with(self, saved: [Range]) -> List<Range> {
+  // A move that another tab has saved since is never undone, and the rest of the draft is kept.
+  claim result.size == @ranges.size
+  claim every index, range in result {
+    is_theirs = index < saved.size and saved.get(index) != @base.get(index)
+    range == if is_theirs { saved[index] } else { @ranges[index] }
+  }
+
+  List.filled_by(@ranges.size, index => match saved.get(index) {
+    some(theirs) if theirs != @base.get(index) => theirs
+    else => @ranges[index]
+  })
+}
+
+pub fn Progress.with_drafts(self, drafts: [Draft]) -> Progress {
+  // However long the drafts have waited, they cost no other town its plan, and no town its win.
+  claim every town: TownId {
+    drafts.any(it => it.town == town) or result.ranges_of(town) == @ranges_of(town)
+  }
+  claim every town: TownId {
+    result.has_won(town) == (@has_won(town) or drafts.any(it => it.town == town and it.was_won))
+  }
+
+  // Each draft's moves arrive, whatever others have waited with it.
+  claim every draft in drafts {
+    if drafts.count(it => it.town == draft.town) == 1 {
+      result.ranges_of(draft.town) == draft.merged_with(@ranges_of(draft.town))
+    }
+  }
+
+  var merged = self
+  for draft in drafts {
+    merged.record(draft.town, draft.merged_with(merged.ranges_of(draft.town)), draft.was_won)
+  }
+
+  merged
+}
+
 // Saving a game and taking it up again gives every plot the range that it had, whatever else has
 // been saved. This is a plain function since a claim can't call one that edits.
-pub fn survives_saving(take progress: Progress, town: TownId, game: Game) -> Bool {
+pub fn survives_saving(progress: Progress, town: TownId, game: Game) -> Bool {
   claim result
 
-  progress.record(town, game.ranges(), game.is_won())
-  resumed = Game.resumed(game.puzzle, progress.ranges_of(town))
+  saved = progress.with_drafts([Draft(town, game, progress)])
+  resumed = Game.resumed(game.puzzle, saved.ranges_of(town))
   plots(game.side()).all(plot => resumed.plan.at(plot) == game.plan.at(plot))
 }
