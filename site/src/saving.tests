@@ -1,0 +1,43 @@
+import test_tabs { BrowserTab, css, open_tab }
+import ./playing { build, fresh_hamlet, heights }
+
+with test_tabs
+
+const won_hamlet =
+  `{"town":{"level":"hamlet","number":1},"ranges":[{"low":2,"high":4}],"was_won":true}`
+
+const damaged_village = `{"town":{"level":"village","number":1},"ranges":7,"was_won":true}`
+const damage_notice = "Some saved progress couldn't be read."
+
+fn save_of(towns: [Str]) -> Text { `{"visits":[` + towns.join(",") + "]}" }
+
+// A test can reach the save only once the page has been open.
+fn open_with(save: Str) -> BrowserTab {
+  tab = open_tab("/")
+  tab.set_frame_rate(1)
+  tab.store(:unsent, "progress", save, is_heard: false)
+  tab.reload()
+  tab
+}
+
+test "a damaged town starts afresh, the others keep their plans and wins, and that's said once" {
+  save = save_of([won_hamlet, damaged_village])
+  tab = open_with(save)
+  expect heights(tab).starts_with("2–4 ") and tab.is_visible("Hamlet, 1 restored")
+  tab.click("Village")
+  expect heights(tab).starts_with("1–6 ") and tab.count(css(".toast"), showing: damage_notice) == 1
+
+  tab.reload()
+  tab.click("Hamlet, 1 restored")
+  expect heights(tab).starts_with("2–4 ") and not tab.is_visible(damage_notice)
+  expect tab.stored(:unsent, "progress.unread") == save
+}
+
+test "a save that can't be read at all is set aside, and that's said once" {
+  tab = open_with("oops")
+  expect heights(tab) == fresh_hamlet and tab.is_visible(damage_notice)
+  build(tab, "A1=4")
+  tab.reload()
+  expect heights(tab).starts_with("4 ") and not tab.is_visible(damage_notice)
+  expect tab.stored(:unsent, "progress.unread") == "oops"
+}
