@@ -1,5 +1,4 @@
 // Keeps the player's progress in the browser, where other tabs change it too.
-import json
 import storage
 import ./rules/game { Game }
 import ./rules/level { TownId }
@@ -21,8 +20,8 @@ pub live is_behind = not @drafts.is_empty()
 
 // What the first version saved stands in until this one has saved.
 fn load(text: Str?) -> Progress {
-  json.try_decode<Progress>(text else "")
-    else json.try_decode<Progress>(Storage.get(:local, save_key) else "")
+  Progress.from_save(text else "")
+    else Progress.from_save(Storage.get(:local, save_key) else "")
     else Progress {}
 }
 

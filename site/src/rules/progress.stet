@@ -6,10 +6,13 @@ import ./level { Level, TownId }
 import ./plan { Range }
 
 pub data Visit { town: TownId, ranges: List<Range>, was_won: Bool }
+Visit is Json
 
 // Each town has one visit at most, and the latest comes last.
 pub data Progress { visits: List<Visit> = [] }
 pub Progress is Json
+
+pub fn Progress.from_save(text: Str) -> Progress? { json.try_decode<Progress>(text) }
 
 // A town that has been won stays so, even if it's played again.
 pub fn Progress.record(edit self, town: TownId, ranges: [Range], is_won: Bool) {
@@ -90,6 +93,7 @@ pub fn Progress.with_drafts(self, drafts: [Draft]) -> Progress {
   claim every town: TownId {
     drafts.any(it => it.town == town) or result.ranges_of(town) == @ranges_of(town)
   }
+
   claim every town: TownId {
     result.has_won(town) == (@has_won(town) or drafts.any(it => it.town == town and it.was_won))
   }
