@@ -1,4 +1,5 @@
 // A puzzle in which the heights of a town's towers are deduced from sunlight and shadow.
+import widgets/toasts
 import widgets/tooltips
 import ./desk { Desk }
 import ./help { Help }
@@ -25,6 +26,7 @@ view Page() {
       <Desk/>
     </main>
     if @shows_help { <Help on.close={@shows_help = false}/> }
+    <toasts.ToastList/>
     // A tooltip would take the Escape that's meant to end a wait.
     if session.awaited is none { <tooltips.Tooltips/> }
   </div>

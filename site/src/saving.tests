@@ -1,4 +1,4 @@
-import test_tabs { BrowserTab, css, open_tab }
+import test_tabs { BrowserTab, css, open_blank_tab, open_tab, wait }
 import ./playing { build, fresh_hamlet, heights }
 
 with test_tabs
@@ -40,4 +40,40 @@ test "a save that can't be read at all is set aside, and that's said once" {
   tab.reload()
   expect heights(tab).starts_with("4 ") and not tab.is_visible(damage_notice)
   expect tab.stored(:unsent, "progress.unread") == "oops"
+}
+
+test "the notice stays until it's dismissed, and play goes on before and after" {
+  tab = open_with("oops")
+  tab.press("3")
+  wait(1m)
+  expect tab.is_visible(damage_notice)
+  tab.click("Dismiss")
+  wait(2s)
+  for key in ["right", "2"] { tab.press(key) }
+  expect heights(tab).ends_with(" 3 2") and not tab.is_visible(damage_notice)
+}
+
+test "the first version's save may have a damaged town too" {
+  tab = open_blank_tab()
+  tab.store(:local, "progress", save_of([damaged_village, won_hamlet]))
+  tab.visit("/")
+  expect heights(tab).starts_with("2–4 ") and tab.is_visible(damage_notice)
+  tab.reload()
+  expect tab.is_visible("Hamlet, 1 restored") and not tab.is_visible(damage_notice)
+}
+
+test "damage that comes during play is reported once, even if storage is full" {
+  set_time_limit(2m)
+  save = save_of([won_hamlet, damaged_village])
+  tab = open_with(save_of([won_hamlet]))
+  tab.store(:unsent, "progress", save, is_heard: each(true, false))
+  tab.set_storage_full(true)
+  build(tab, "B1=5 A2=1")
+  tab.set_storage_full(false)
+  build(tab, "C2=4")
+  expect tab.count(css(".toast"), showing: damage_notice) == 1
+
+  tab.reload()
+  expect heights(tab).starts_with("2–4 5 1 1 5 4 ") and tab.is_visible("Hamlet, 1 restored")
+  expect not tab.is_visible(damage_notice) and tab.stored(:unsent, "progress.unread") == save
 }

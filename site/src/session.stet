@@ -79,8 +79,8 @@ fn follow_other_tab() {
   theirs = Game.resumed(@current.puzzle, saving.progress.ranges_of(@town))
   if theirs.plan != @current.plan { take_up(theirs) }
 
-  // Since the other tab could save, there may be room again.
-  if saving.is_behind { save() }
+  // There may be room again for what this tab couldn't save, or damage to mend.
+  if saving.is_due { save() }
 }
 
 pub fn select(plot: Plot) {

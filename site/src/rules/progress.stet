@@ -12,7 +12,31 @@ Visit is Json
 pub data Progress { visits: List<Visit> = [] }
 pub Progress is Json
 
-pub fn Progress.from_save(text: Str) -> Progress? { json.try_decode<Progress>(text) }
+// What could be read of a save. `progress` is none if that's nothing.
+pub data Reading { progress: Progress?, is_damaged: Bool = false }
+
+pub fn read_save(text: Str) -> Reading {
+  // A sound save is read whole, and any other is reported.
+  claim result.is_damaged == (json.try_decode<Progress>(text) is none)
+  claim result.is_damaged or result.progress == json.try_decode<Progress>(text)
+
+  if json.try_decode<Progress>(text) is some(progress) { return Reading { progress } }
+  visits = visits_within(text)
+  Reading { progress: if visits.is_empty() { none } else { Progress { visits } }, is_damaged: true }
+}
+
+// A damaged save may not be JSON at all, so this tries what's between each pair of braces.
+fn visits_within(text: Str) -> List<Visit> {
+  var visits = List<Visit>(), starts = List<Size>()
+  for index, byte in text.bytes {
+    if byte == '{' { starts.push(index) }
+    if byte == '}' and starts.pop() is some(start) {
+      visits.push(json.try_decode<Visit>(text[start..index + 1]) else continue)
+    }
+  }
+
+  visits
+}
 
 // A town that has been won stays so, even if it's played again.
 pub fn Progress.record(edit self, town: TownId, ranges: [Range], is_won: Bool) {
@@ -89,11 +113,12 @@ fn Draft.merged_with(self, saved: [Range]) -> List<Range> {
 }
 
 pub fn Progress.with_drafts(self, drafts: [Draft]) -> Progress {
-  // However long the drafts have waited, they cost no other town its plan, and no town its win.
+  // However long the drafts have waited, they cost no other town its plan.
   claim every town: TownId {
     drafts.any(it => it.town == town) or result.ranges_of(town) == @ranges_of(town)
   }
 
+  // No win is lost, or made up.
   claim every town: TownId {
     result.has_won(town) == (@has_won(town) or drafts.any(it => it.town == town and it.was_won))
   }

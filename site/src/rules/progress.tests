@@ -25,7 +25,26 @@ test "whatever happens to one town's text, the others are read as they were" (
   after: List<Visit>,
 ) {
   towns = before.map(it => json.encode(it)) + [damage.text()] + after.map(it => json.encode(it))
-  found = Progress.from_save(`{"visits":[` + towns.join(",") + "]}")?.visits else []
+  found = read_save(`{"visits":[` + towns.join(",") + "]}").progress?.visits else []
   expect found.size - before.size - after.size is 0 | 1
   expect found[..before.size] == before and found[found.size - after.size..] == after
+}
+
+test "a sound save is read whole, and isn't called damaged" (progress: Progress) {
+  expect read_save(json.encode(progress)) == Reading { progress }
+}
+
+test "a save that's cut short, or laid out by hand, gives up its whole towns" (
+  first: Visit,
+  last: Visit,
+) {
+  text = json.encode(Progress { visits: [first, last] })
+  for cut in [text[..text.size - 3], json.pretty(text).cut_last('"').0] {
+    expect read_save(cut) == Reading { progress: Progress { visits: [first] }, is_damaged: true }
+  }
+}
+
+test "text with no town in it is damaged, and gives nothing" {
+  expect read_save(each("", "oops", "null", `{"visits": 7}`, `}{`))
+    == Reading { progress: none, is_damaged: true }
 }
