@@ -1,6 +1,6 @@
 import json
 import random
-import test_tabs { BrowserTab, TabStorageArea, css, open_blank_tab, open_tab, role }
+import test_tabs { BrowserTab, TabStorageArea, becomes_true, css, open_blank_tab, open_tab, role }
 import ./playing { build, cell, fresh_hamlet, heights, solve_hamlet }
 import ./rules/progress { Progress }
 
@@ -150,6 +150,26 @@ test "a bad link and a damaged save lead to the first town" {
   tab.store(:unsent, "progress", `{"visits": 7}`, is_heard: false)
   tab.visit("/?town=city-0")
   expect heights(tab) == fresh_hamlet
+}
+
+test "a link that names no town opens the latest one, and says so" {
+  set_time_limit(2m)
+  notice = "That link names no town, so Village No. 2 was opened instead."
+  tab = open_town("village-2")
+  for _ in 0..2 { tab.click(css(".guide button")) }
+  played = heights(tab)
+  for slug in ["city-3.", "city-0", "city-10000"] {
+    tab.visit("/?town={slug}")
+    expect town_shown(tab) == "Village No. 2" and heights(tab) == played
+    expect tab.is_enabled("Start over") and tab.is_visible(notice)
+  }
+
+  tab.click("Dismiss")
+  expect becomes_true(2s, () => not tab.is_visible(notice))
+  for address in ["/?town=city-3", "/?town=city-03", "/"] {
+    tab.visit(address)
+    expect town_shown(tab) == "City No. 3" and tab.count(css(".toast")) == 0
+  }
 }
 
 test "the game goes on when storage is full" {
