@@ -172,6 +172,26 @@ test "a link that names no town opens the latest one, and says so" {
   }
 }
 
+test "however a link is cut or added to, it opens the town that it spells, or says it hasn't" {
+  set_time_limit(3m)
+  whole = "village-12"
+  tab = open_town("hamlet-5")
+  cut = List.filled_by(whole.size + 1, size => "{whole[..size]}")
+  for slug in cut + [")", "%20", "/", "3", "345", "%FF"].map(it => whole + it) {
+    latest = town_shown(tab)
+    tab.visit("/?from=ann&town={slug}#top")
+    if tab.address() == "/?town={slug}" {
+      expect tab.count(css(".toast")) == 0
+    } else {
+      expect tab.is_visible("That link names no town, so {latest} was opened instead.")
+      expect town_shown(tab) == latest
+    }
+  }
+
+  tab.visit("/?from=ann#top")
+  expect town_shown(tab) == "Village No. 123" and tab.count(css(".toast")) == 0
+}
+
 test "the game goes on when storage is full" {
   tab = open_tab("/")
   tab.set_storage_full(true)
