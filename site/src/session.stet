@@ -2,6 +2,7 @@
 import router
 import storage
 import extra/undo
+import widgets/toasts
 import ./rules/clue { Hour }
 import ./rules/day { Time, dusk, hour_at, nearest_hour, time_of }
 import ./rules/game { Game, Hint }
@@ -13,7 +14,10 @@ import ./saving
 
 live other_tabs = storage.watch(saving.save_key, on.outside_change: follow_other_tab())
 
-pub var town = TownId.from_slug(router.query("town") else "") else saving.progress.latest()
+// What the address asked for as the page opened.
+var link = router.query("town")
+
+pub var town = TownId.from_slug(@link else "") else saving.progress.latest()
 pub var current = resume(@town)
 pub var history = undo.History<Game>.new()
 pub var selected = @current.first_marked_roof()
@@ -71,6 +75,16 @@ task remember_town {
 
   router.replace("?town={@town.slug()}")
   save()
+}
+
+task report_bad_link {
+  if @link is some(slug) and TownId.from_slug(slug) is none {
+    toasts.show(
+      "That link names no town, so {@town.level.title} No. {@town.number} was opened instead.",
+      kind: :warning,
+      duration: 0s,
+    )
+  }
 }
 
 // The history is dropped, since Undo would otherwise erase the other tab's work.
