@@ -20,3 +20,12 @@ main { display: grid; grid-template-columns: minmax(0, 1fr) minmax(0, 1.05fr); g
   .choices { order: 1; width: 100%; }
   main { grid-template-columns: minmax(0, 1fr); }
 }
+
+/* A notice stays until it's dismissed, so it goes over the sky, or else can be scrolled clear of. */
+@media (width >= 62rem) {
+  .page :global(.toasts) { --toasts-inset: 3.75rem auto auto 1.75rem; }
+}
+
+@media (width < 62rem) {
+  .page:has(:global(.toast)) { padding-bottom: 9rem; }
+}

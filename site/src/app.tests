@@ -1,4 +1,4 @@
-import test_tabs { css, open_tab }
+import test_tabs { css, open_blank_tab, open_tab }
 import ./playing { build, fresh_hamlet, heights, solve_hamlet }
 
 with test_tabs
@@ -19,6 +19,16 @@ test "the largest town fits a phone" {
   tab.resize(360, 740)
   expect not tab.overflows_horizontally(css("html"))
   expect tab.bounding_box(playing.cell("F6")).width >= 44.0
+}
+
+test "the notices cover no control that's needed for play" {
+  tab = open_blank_tab()
+  tab.resize(each(1280, 360), 740)
+  tab.store(:local, "progress", "oops")
+  tab.visit("/?town=city-0")
+  tab.scroll_by(css("#model"), 0.0, 2000.0)
+  (notices, desk) = (tab.bounding_boxes(css(".toast")), tab.bounding_box(css(".desk")))
+  expect notices.size == 2 and not notices.any(it => it.overlaps(desk))
 }
 
 test "random use never breaks the page" {
