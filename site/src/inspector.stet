@@ -57,7 +57,7 @@ view Behind() {
 
   if not @marks.is_empty() {
     <span class="behind">
-      "It's on the ray to"
+      "{session.selected.name()} is on the ray to"
       for it in @marks.sorted_by(each => each.roof.name()) key it.roof {
         <button class="small" on.click={session.select(it.roof)}>
           <Mark light={it.light}/>{it.roof.name()}

@@ -16,7 +16,7 @@ test "the selected roof's marks are put into words" {
   tab.click(role(:tab, "Noon"))
   expect reading(tab) == "C3 is sunny at noon. So C2 is at most 2 taller."
   tab.click(role(:tab, "Evening"))
-  expect reading(tab) == "The evening sketch doesn't mark C3. It's on the ray to B3"
+  expect reading(tab) == "The evening sketch doesn't mark C3. C3 is on the ray to B3"
   build(tab, "C3=3 B3=2")
   expect reading(tab) == "B3 is sunny in the evening. So C3 is no taller. Your plan breaks this."
   build(tab, "B3=3")
@@ -50,6 +50,12 @@ test "a tower leads to the marked roofs that it could shade" {
   expect tab.texts(css(".behind button")) == ["B3", "C3"]
   tab.click("C3")
   expect reading(tab).starts_with("C3 is shaded") and tab.count(css(".behind")) == 0
+}
+
+test "the words that lead to other roofs name the selected plot" {
+  tab = open_tab("/?town=borough-3")
+  tab.click(cell("B2"))
+  expect reading(tab).ends_with("So A1 is at least 1 taller. B2 is on the ray to D4 E5")
 }
 
 test "a tower doesn't lead to a mark whose ray is too high for it" {
