@@ -38,6 +38,12 @@ pub view Help(on.close) {
         "to settle a height, or drag the thumbs to narrow its range."
       </li>
       <li>
+        <strong>"The tags"</strong>
+        " appear when you pick a marked roof, and compare the towers toward the sun with it. "
+        "“≥+1” means at least 1 floor taller than that roof, and “≤+0” means no taller. A sunny "
+        "roof needs all of its tags to hold, and a shaded roof needs only one."
+      </li>
+      <li>
         <strong>"The model"</strong>
         " builds each tower as high as you're sure of. Slide the sun to a sketch, and pins show "
         "its marks. A roof stays gray while your ranges leave its light undecided."

@@ -9,3 +9,16 @@ test "keys don't reach the plan while the help is open" with test_tabs {
   tab.click("Back to the square")
   expect tab.count(role(:dialog)) == 0 and heights(tab) == fresh_hamlet
 }
+
+test "the help explains the plan's tags, and the signs' keys" with test_tabs {
+  tab = open_tab("/")
+  tab.click("How to play")
+  tab.click("Keys")
+  for words in [
+    "“≥+1” means at least 1 floor taller than that roof, and “≤+0” means no taller.",
+    "At least 3 floors",
+    "Cancel > or <",
+  ] {
+    expect tab.has_text(role(:dialog), words)
+  }
+}
