@@ -10,7 +10,12 @@ main { display: grid; grid-template-columns: minmax(0, 1fr) minmax(0, 1.05fr); g
 
 /* On a short window the page narrows, so that the sketches stay in view under the model. */
 @media (width >= 62rem) {
-  .page { max-width: clamp(62rem, 100vh * 2.1 - 23rem, 104rem); }
+  .page { max-width: clamp(76rem, 100vh * 2.1 - 23rem, 104rem); }
+}
+
+/* A city's plots need this much room for their digits, marks and tags. */
+@media (width >= 72rem) {
+  main { grid-template-columns: minmax(0, 1fr) minmax(38rem, 1.05fr); }
 }
 
 @media (width < 62rem) {

@@ -1,4 +1,4 @@
-import test_tabs { css, open_blank_tab, open_tab }
+import test_tabs { BrowserTab, css, open_blank_tab, open_tab, wait }
 import ./playing { build, fresh_hamlet, heights, solve_hamlet }
 
 with test_tabs
@@ -19,6 +19,43 @@ test "the largest town fits a phone" {
   tab.resize(360, 740)
   expect not tab.overflows_horizontally(css("html"))
   expect tab.bounding_box(playing.cell("F6")).width >= 44.0
+}
+
+// How many pairs of these elements overlap.
+fn clashes(tab: BrowserTab, selector: Str) -> Int {
+  boxes = tab.bounding_boxes(css(selector))
+  var count = 0
+  for index, box in boxes { count += boxes[..index].count(it => it.overlaps(box)) }
+  count
+}
+
+test "nothing covers a city's digits, and each sketch's title is clear of its count" {
+  set_time_limit(2m)
+  (width, height) =
+    each((1280, 620), (1366, 768), (1920, 1080), (1024, 768), (560, 900), (360, 740))
+  tab = open_blank_tab()
+  tab.set_reduced_motion(true)
+  tab.resize(width, height)
+  tab.visit("/?town=city-1")
+  for (plot, hour) in [("D5", "e"), ("F1", "m"), ("D6", "n")] {
+    tab.click(playing.cell(plot))
+    tab.press(hour)
+    wait(1s)
+    expect tab.count(css(".margin")) > 0
+    expect clashes(tab, ".height, .pin") == 0 and clashes(tab, ".height, .margin") == 0
+
+    // A narrower window has no room for a tag between two marks.
+    expect width < 1280 or clashes(tab, ".pin, .margin") == 0
+  }
+
+  counts = tab.bounding_boxes(css(".score"))
+  for index, title in tab.bounding_boxes(css(".sketch strong")) {
+    // The sketches are tilted, which makes their boxes a little taller than their words.
+    is_below = counts[index].y > title.y + title.height - 2.0
+    expect is_below or counts[index].x > title.x + title.width + 6.0
+  }
+
+  expect not tab.overflows_horizontally(css("html, .sketch"))
 }
 
 test "the notices cover no control that's needed for play" {

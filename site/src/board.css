@@ -16,6 +16,8 @@
   place-items: center;
   width: 100%;
   aspect-ratio: 1;
+  /* However narrow a plot gets, its marks and tag fit above and below its digits. */
+  min-height: 2.75rem;
   padding: 0;
   border-radius: 6px;
   background: #2c3152;
@@ -39,7 +41,7 @@
 .margin {
   position: absolute;
   bottom: 0;
-  padding: 1px 3px;
+  padding: 1px 2px;
   border-radius: 4px 4px 0 0;
   background: var(--gold);
   color: var(--night);

@@ -1,4 +1,5 @@
 .sketches {
+  container-type: inline-size;
   display: grid;
   grid-template-columns: repeat(3, minmax(0, 1fr));
   gap: clamp(6px, 1vw, 14px);
@@ -34,8 +35,11 @@ strong { font: italic 600 1.1rem var(--font-heading); }
   white-space: normal;
 }
 
+@container (width < 32.75rem) {
+  .heading { flex-direction: column; align-items: center; }
+}
+
 @media (width < 34rem) {
   .sketch { padding: 5px 3px; }
-  .heading { flex-direction: column; align-items: center; }
   .caption { font-size: 0.75rem; }
 }
