@@ -1,13 +1,13 @@
 // The game that's being played, and what the player is looking at.
 import router
 import storage
-import extra/undo
 import widgets/toasts
 import ./rules/clue { Hour }
 import ./rules/day { Time, dusk, hour_at, nearest_hour, time_of }
 import ./rules/game { Game, Hint }
 import ./rules/generator { generate }
 import ./rules/grid { Plot }
+import ./rules/history { History }
 import ./rules/level { Level, TownId }
 import ./rules/plan { Bound, Range }
 import ./saving
@@ -18,8 +18,8 @@ live other_tabs = storage.watch(saving.save_key, on.outside_change: follow_other
 var link = router.query("town")
 
 pub var town = TownId.from_slug(@link else "") else saving.progress.latest()
-pub var current = resume(@town)
-pub var history = undo.History<Game>.new()
+pub var history = resume(@town)
+pub live current = @history.current()
 pub var selected = @current.first_marked_roof()
 pub var hint: Hint? = none
 pub var time: Time = time_of(:morning)
@@ -46,7 +46,7 @@ tested claim @hint is none or @hint == @current.hint()
 tested claim @selected.is_within(@current.side())
 tested claim @awaited is none or not @evidence.is_given(@selected)
 
-fn resume(id: TownId) -> Game { Game.resumed(generate(id), saving.progress.ranges_of(id)) }
+fn resume(id: TownId) -> History { History(Game.resumed(generate(id), saving.progress.ranges_of(id))) }
 
 pub fn open(id: TownId) {
   if id == @town { return }
@@ -61,10 +61,9 @@ pub fn open_level(chosen: Level) {
   if chosen != @town.level { open(saving.progress.latest_at(chosen)) }
 }
 
-fn take_up(take other: Game) {
+fn take_up(take other: History) {
   play_day.stop()
-  @current = other
-  @history.clear()
+  @history = other
   @hint = none
   end_wait()
 }
@@ -91,7 +90,7 @@ task report_bad_link {
 fn follow_other_tab() {
   saving.read_again()
   theirs = Game.resumed(@current.puzzle, saving.progress.ranges_of(@town))
-  if theirs.plan != @current.plan { take_up(theirs) }
+  if theirs.plan != @current.plan { take_up(History(theirs)) }
 
   // There may be room again for what this tab couldn't save, or damage to mend.
   if saving.is_due { save() }
@@ -137,17 +136,17 @@ pub fn start_over() { advance_to(Game(@current.puzzle)) }
 
 fn advance_to(take next: Game) {
   if next.plan == @current.plan { return }
-  @history.record(replace(edit @current, next))
+  @history.record(next)
   after_change()
   if @is_won { play_day() }
 }
 
 pub fn step_back() {
-  if @history.undo(edit @current) { after_change() }
+  if @history.undo() { after_change() }
 }
 
 pub fn step_forward() {
-  if @history.redo(edit @current) { after_change() }
+  if @history.redo() { after_change() }
 }
 
 fn after_change() {
