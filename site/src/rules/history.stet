@@ -9,6 +9,12 @@ pub type History { pub readonly games: List<Game>, pub readonly at: Size }
 
 pub fn History.new(take game: Game) -> History { History { games: [game], at: 0 } }
 
+pub fn History.resumed(take games: List<Game>, at: Size) -> History {
+  require at < games.size
+
+  History { games, at }
+}
+
 pub fn History.current(self) -> Game { @games[@at] }
 
 pub fn History.can_undo(self) -> Bool { @at > 0 }

@@ -1,0 +1,93 @@
+import ./generator { generate }
+import ./grid { Plot }
+import ./helpers { plot }
+import ./plan { exactly }
+
+type Step = set(Plot, Range) | start_over | undo | redo
+
+fn hamlet(number: Int) -> TownId { TownId { level: :hamlet, number } }
+
+fn played(town: TownId, steps: [Step]) -> History {
+  var history = History(Game(generate(town)))
+  for step in steps {
+    var next = history.current()
+    match step {
+      :set(at, range) => next.set(at, range)
+      :start_over => next = Game(next.puzzle)
+      :undo => _ = history.undo()
+      :redo => _ = history.redo()
+    }
+
+    if step is not (:undo | :redo) { history.record(next) }
+  }
+
+  history
+}
+
+// A1 is 4, and B1 was 5 until that was undone.
+fn short_history() -> History {
+  played(hamlet(1), [:set(plot("A1"), exactly(4)), :set(plot("B1"), exactly(5)), :undo])
+}
+
+const short_line = `hamlet-1 {"start":[{"low":1,"high":5},{"low":1,"high":5},{"low":1,"high":1},`
+  + `{"low":1,"high":5},{"low":5,"high":5},{"low":1,"high":5},`
+  + `{"low":1,"high":5},{"low":1,"high":5},{"low":1,"high":5}],`
+  + `"moves":[[[0,4,4]],[[1,5,5]]],"at":1}`
+
+test "moves are saved in this form" {
+  expect with_journal("", hamlet(1), Journal(short_history())) == short_line
+  expect read_history(short_line, hamlet(1), short_history().current()) == short_history()
+}
+
+test "any history comes back as it was saved" (steps: List<Step>) {
+  town = TownId { level: :village, number: 1 }
+  history = played(town, [Step.set(plot("A1"), exactly(2))] + steps)
+  found = read_history(with_journal(short_line, town, Journal(history)), town, history.current())
+  expect found.games.map(it => it.ranges()) == history.games.map(it => it.ranges())
+  expect found.at == history.at
+}
+
+test "moves that make no sense, or lead to another plan, are dropped" {
+  (sound, damaged) = each(
+    ("[0,4,4]", "[0,3,3]"),
+    (`"at":1`, `"at":2`),
+    (`"at":1`, `"at":3`),
+    (`"at":1}`, `"at":1`),
+    ("[1,5,5]", "[9,5,5]"),
+    ("[1,5,5]", "[1,5,4]"),
+    ("[1,5,5]", "[1,6,6]"),
+    ("[1,5,5]", "[2,5,5]"),
+    (`,{"low":1,"high":5}]`, "]"),
+  )
+
+  game = short_history().current()
+  expect read_history(short_line.replace(sound, damaged), hamlet(1), game) == History(game)
+}
+
+fn towns_kept(shelf: Str) -> List<Int> {
+  game = short_history().current()
+  List
+    .filled_by(30, it => Int(it) + 1)
+    .filter(it => read_history(shelf, hamlet(it), game).can_undo())
+}
+
+test "the 20 towns that were moved in last are kept" (choices: List<u8>) {
+  journal = Journal(short_history())
+  var shelf = "", latest = List<Int>()
+  for number in List.filled_by(19, it => Int(it) + 1) + choices.map(it => Int(it) % 30 + 1) {
+    shelf = with_journal(shelf, hamlet(number), journal)
+    latest = [number] + latest.filter(it => it != number)
+  }
+
+  latest.truncate(20)
+  expect towns_kept(shelf) == latest.sorted()
+}
+
+test "damage to one town's line costs no other town its moves" (noise: Text) {
+  scrap = each(noise, "hamlet-7", "hamlet-8 7", "hamlet-99")
+  journal = Journal(short_history())
+  var shelf = ""
+  for number in 1..=20 { shelf = with_journal(shelf, hamlet(number), journal) }
+  shelf = shelf.replace("hamlet-7 ", "hamlet-7 oops\n{scrap}\n")
+  expect towns_kept(with_journal(shelf, hamlet(9), journal)).size == 19
+}
