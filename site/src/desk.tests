@@ -1,5 +1,5 @@
-import test_tabs { open_tab }
-import ./playing { build, fresh_hamlet, heights }
+import test_tabs { BrowserTab, css, open_tab, role }
+import ./playing { build, fresh_hamlet, heights, open_town }
 
 with test_tabs
 
@@ -38,4 +38,86 @@ test "dragging a thumb past several heights is one change" {
   expect heights(tab) == "1–5 1–5 1 1–5 5 1–5 1–5 4–5 1–5"
   tab.click("Undo")
   expect heights(tab) == fresh_hamlet
+}
+
+const first_open_plot = css(".untouched:not(.untouched ~ *)")
+
+fn has_no_moves(tab: BrowserTab) -> Bool { tab.is_disabled("Undo") and tab.is_disabled("Redo") }
+
+test "Undo and Redo outlast a reload, and moves in 19 other towns" {
+  set_time_limit(3m)
+  tab = open_town("hamlet-1")
+  build(tab, "A1=4 B1=5 A2=2")
+  tab.click("Undo")
+  for number in 2..=30 {
+    tab.click("Next number")
+    if number > 20 { continue }
+    tab.click(first_open_plot)
+    tab.press("1")
+    expect tab.is_enabled("Undo")
+  }
+
+  tab.visit("/?town=hamlet-1")
+  tab.reload()
+  tab.click("Redo")
+  expect heights(tab) == "4 5 1 2 5 1–5 1–5 1–5 1–5" and tab.is_disabled("Redo")
+  for _ in 0..3 { tab.click("Undo") }
+  expect heights(tab) == fresh_hamlet and tab.is_disabled("Undo")
+}
+
+test "starting over can be undone after a change of town" {
+  tab = open_town("hamlet-1")
+  build(tab, "A1=2 B1=3")
+  for label in ["Start over", "Village", "Hamlet", "Undo"] { tab.click(label) }
+  expect heights(tab) == "2 3 1 1–5 5 1–5 1–5 1–5 1–5"
+}
+
+test "a town's damaged moves are dropped, and cost nothing else" {
+  set_time_limit(2m)
+  tab = open_town("village-1")
+  build(tab, "A1=4")
+  tab.click("Hamlet")
+  build(tab, "A1=4 B1=5 A2=2")
+  tab.click("Undo")
+  shelf = tab.stored(:unsent, "moves") else ""
+  tab.store(:unsent, "moves", shelf.replace("[1,5,5]", each("oops", "[1,3,3]")))
+  tab.reload()
+  expect heights(tab) == "4 5 1 1–5 5 1–5 1–5 1–5 1–5" and has_no_moves(tab)
+  expect tab.count(css(".toast")) == 0
+
+  build(tab, "A2=1")
+  tab.reload()
+  expect tab.is_enabled("Undo") and tab.stored_keys(:unsent) == ["moves", "progress"]
+  tab.click("Village")
+  expect tab.is_enabled("Undo")
+}
+
+test "moves that couldn't be saved stay with their town, and are saved once there's room" {
+  set_time_limit(2m)
+  tab = open_town("hamlet-1")
+  build(tab, "A1=2")
+  tab.set_storage_full(true)
+  build(tab, "B1=3 A2=4")
+  for label in ["Village", "Hamlet", "Undo", "Village"] { tab.click(label) }
+  expect tab.has_text(role(:alert), "couldn't be saved")
+  tab.set_storage_full(false)
+  tab.click("Borough")
+  tab.visit("/?town=hamlet-1")
+  tab.click("Redo")
+  expect heights(tab).starts_with("2 3 1 4 ")
+  for _ in 0..3 { tab.click("Undo") }
+  expect heights(tab) == fresh_hamlet
+}
+
+test "another tab's move empties Undo and Redo, and the town keeps that tab's moves" {
+  set_time_limit(2m)
+  one = open_town("hamlet-1")
+  build(one, "A1=2 B1=3")
+  one.click("Undo")
+  two = open_town("hamlet-1")
+  build(two, "A2=4")
+  expect heights(one).starts_with("2 1–5 1 4 ") and has_no_moves(one)
+  one.reload()
+  for _ in 0..2 { one.click("Undo") }
+  expect heights(one) == fresh_hamlet and has_no_moves(two)
 }

@@ -4,9 +4,16 @@
 //    1  4  5 (1)      noon:    A2 shaded, B2 sunny, B3 sunny, C3 sunny
 //    2  1 (5) 4       evening: A1 shaded, B3 sunny
 //    3  5  3  2       The heights in parentheses are given.
-import test_tabs { BrowserTab, css }
+import test_tabs { BrowserTab, css, open_tab }
 
 pub const fresh_hamlet = "1–5 1–5 1 1–5 5 1–5 1–5 1–5 1–5"
+
+// Few frames make a long test, or one of several tabs, much quicker.
+pub fn open_town(slug: Str) -> BrowserTab {
+  tab = open_tab("/?town={slug}")
+  tab.set_frame_rate(1)
+  tab
+}
 
 pub fn cell(name: Str) -> Text { css(".cell[aria-label^='{name}']") }
 

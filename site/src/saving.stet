@@ -2,21 +2,30 @@
 import storage
 import widgets/toasts
 import ./rules/game { Game }
+import ./rules/history { History }
+import ./rules/journal { Journal, read_history, with_journal }
 import ./rules/level { TownId }
 import ./rules/progress { Draft, Progress, read_save }
 
 pub const save_key = "progress"
+const moves_key = "moves"
 
-// The slot is only written to, since after a failed save it no longer follows what's stored.
+// The slots are only written to, since after a failed save one no longer follows what's stored.
 // Nothing is sent anywhere, but :unsent is the one area that outlasts a crash of the browser.
 live slot = storage.slot(save_key, Progress {}, area: :unsent)
+live moves_slot = storage.slot(moves_key, "", from_text: read_as_is, to_text: as_is, area: :unsent)
+
+fn as_is(text: Text) -> Text { text }
+
+fn read_as_is(text: Str) -> Text? { text }
 
 // `is_damaged` is cleared once the player has been told.
 data Saved { text: Text?, progress: Progress, is_damaged: Bool = false }
 
-// The save as this tab last saw it, and the plans that it hasn't yet managed to add.
+// The save as this tab last saw it, and the plans and moves that it hasn't yet managed to add.
 var saved = load()
 var drafts = List<Draft>()
+var journals = List<(TownId, Journal)>()
 
 pub live progress = @saved.progress.with_drafts(@drafts)
 pub live is_due = @saved.is_damaged or not @drafts.is_empty()
@@ -55,4 +64,30 @@ pub fn save(town: TownId, game: Game) {
   if @slot.has_failed { return }
   @saved = Saved { text: stored_text(), progress: @progress }
   @drafts.clear()
+  save_moves()
+}
+
+// The next save takes these moves with it.
+pub fn note_moves(town: TownId, history: History) {
+  @journals.retain(it => it.0 != town)
+  @journals.push((town, Journal(history)))
+}
+
+// Moves wait for their plans, since those that are stored still lead to the plans that are.
+pub fn save_moves() {
+  if @journals.is_empty() or not @drafts.is_empty() { return }
+  @moves_slot.set(newest_shelf())
+  if not @moves_slot.has_failed { @journals.clear() }
+}
+
+pub fn history_of(town: TownId, game: Game) -> History { read_history(newest_shelf(), town, game) }
+
+// If another tab has changed a plan while this tab's moves waited, that tab's moves stand.
+fn newest_shelf() -> Text {
+  var shelf = Storage.get(:unsent, moves_key) else ""
+  for (town, moves) in @journals {
+    if moves.leads_to(@progress.ranges_of(town)) { shelf = with_journal(shelf, town, moves) }
+  }
+
+  shelf
 }

@@ -46,7 +46,7 @@ tested claim @hint is none or @hint == @current.hint()
 tested claim @selected.is_within(@current.side())
 tested claim @awaited is none or not @evidence.is_given(@selected)
 
-fn resume(id: TownId) -> History { History(Game.resumed(generate(id), saving.progress.ranges_of(id))) }
+fn resume(id: TownId) -> History { saving.history_of(id, Game.resumed(generate(id), saving.progress.ranges_of(id))) }
 
 pub fn open(id: TownId) {
   if id == @town { return }
@@ -93,7 +93,7 @@ fn follow_other_tab() {
   if theirs.plan != @current.plan { take_up(History(theirs)) }
 
   // There may be room again for what this tab couldn't save, or damage to mend.
-  if saving.is_due { save() }
+  if saving.is_due { save() } else { saving.save_moves() }
 }
 
 pub fn select(plot: Plot) {
@@ -153,6 +153,7 @@ fn after_change() {
   play_day.stop()
   @hint = none
   end_wait()
+  saving.note_moves(@town, @history)
   save()
 }
 

@@ -1,7 +1,7 @@
 import json
 import random
 import test_tabs { BrowserTab, TabStorageArea, becomes_true, css, open_blank_tab, open_tab, role }
-import ./playing { build, cell, fresh_hamlet, heights, solve_hamlet }
+import ./playing { build, cell, fresh_hamlet, heights, open_town, solve_hamlet }
 import ./rules/progress { Progress }
 
 with test_tabs
@@ -197,13 +197,6 @@ test "the game goes on when storage is full" {
   tab.set_storage_full(true)
   for key in ["3", "right", "2"] { tab.press(key) }
   expect heights(tab) == "1–5 1–5 1 1–5 5 1–5 1–5 3 2"
-}
-
-// Few frames make a test of several tabs much quicker.
-fn open_town(slug: Str) -> BrowserTab {
-  tab = open_tab("/?town={slug}")
-  tab.set_frame_rate(1)
-  tab
 }
 
 test "a failed save costs neither tab a move, whenever the room comes back" {
