@@ -73,8 +73,8 @@ class Browser:
         time.sleep(0.3)
 
     def follow_hints(self, count):
-        for _ in range(2 * count):
-            self.click(".guide button")
+        for _ in range(3 * count):
+            self.click("#hint")
 
     def heights(self):
         return self.evaluate(

@@ -1,7 +1,6 @@
 // One message at a time about what to do next.
 import icons { Icon }
 import ./mark { Mark }
-import ./rules/game { Hint }
 import ./session
 import ./wording
 
@@ -9,13 +8,10 @@ pub view Guide() {
   <div class="guide" class.won={session.is_won} tabindex="-1">
     <div class="message" role="status"><Message/></div>
     if not session.is_won {
-      // One button does both jobs, so that it keeps the focus from hint to hint.
-      <button
-        class.primary={session.hint is not none}
-        on.click={if session.hint is none { session.ask_for_hint() } else { session.follow_hint() }}
-      >
+      // One button goes through every stage, so that it keeps the focus from hint to hint.
+      <button id="hint" class.primary={session.hint is not none} on.click={press_hint()}>
         <Icon name={icons.lightbulb}/>
-        {button_label(session.hint)}
+        {hint_label()}
       </button>
     } else {
       <div class="choices">
@@ -35,9 +31,18 @@ pub view Guide() {
   </div>
 }
 
-fn button_label(hint: Hint?) -> Text {
-  match hint {
+fn press_hint() {
+  match session.hint {
+    none => session.ask_for_hint()
+    some(_) if not session.is_hint_explained => session.explain_hint()
+    some(_) => session.follow_hint()
+  }
+}
+
+fn hint_label() -> Text {
+  match session.hint {
     none => "Hint"
+    some(_) if not session.is_hint_explained => "Tell me more"
     some(:mistake(plot)) => "Erase {plot.name()}"
     some(:step(step)) => "Set {step.plot.name()} to {step.range.label()}"
   }
@@ -49,7 +54,14 @@ view Message() {
     <p>"Every sketch agrees, and no other heights would do."</p>
   } else if session.hint is some(:step(step)) {
     <h3>"Look at {step.clue.roof.name()}"</h3>
-    <p>{wording.reasoning(step, session.current.plan)}</p>
+    if session.is_hint_explained {
+      <p>{wording.reasoning(step, session.current.plan)}</p>
+    } else {
+      <p>"{wording.statement(step.clue)}."</p>
+    }
+  } else if session.hint is some(:mistake(_)) and not session.is_hint_explained {
+    <h3>"There's a mistake in your plan"</h3>
+    <p>"At least one range has lost its true height."</p>
   } else if session.hint is some(:mistake(plot)) {
     <h3>"{plot.name()} has gone astray"</h3>
     <p>"It doesn't have {wording.floors_in(session.current.plan.at(plot))}."</p>

@@ -1,14 +1,58 @@
 import test_tabs { BrowserTab, css, open_tab }
-import ./playing { build, cell, fresh_hamlet, heights }
+import ./playing { build, cell, fresh_hamlet, heights, open_town }
 
 with test_tabs
 
 fn message(tab: BrowserTab) -> Text { tab.texts(css(".message p")).join("") }
 
+fn offers(tab: BrowserTab) -> List<Text> { tab.texts(css(".guide button")) }
+
+fn is_selected(tab: BrowserTab, name: Str) -> Bool {
+  tab.attribute(cell(name), "aria-pressed") == "true"
+}
+
+fn ask_in_full(tab: BrowserTab) {
+  for label in ["Hint", "Tell me more"] { tab.click(label) }
+}
+
+test "a hint says only what its mark is, until the player asks for more" {
+  tab = open_town("hamlet-1")
+  tab.click("Hint")
+  expect is_selected(tab, "C2") and message(tab) == "C2 is sunny in the morning."
+  expect tab.texts(css(".message h3")) == ["Look at C2"] and offers(tab) == ["Tell me more"]
+  tab.click("Tell me more")
+  expect message(tab).ends_with("C2 needs at least 4 floors.") and offers(tab) == ["Set C2 to 4–5"]
+}
+
+test "a mistake's plot is neither named nor selected, until the player asks for more" {
+  tab = open_town("hamlet-1")
+  build(tab, "A2=2 A3=5")
+  tab.click("Hint")
+  expect is_selected(tab, "A3") and not tab.has_text(css(".guide"), "A2")
+  tab.click("Tell me more")
+  expect is_selected(tab, "A2") and tab.is_visible("A2 has gone astray")
+}
+
+test "the keyboard goes from hint to hint, all the way to a win" {
+  set_time_limit(2m)
+  tab = open_town("hamlet-1")
+  build(tab, "A1=2")
+  tab.focus("Hint")
+  for _ in 0..3 * 13 {
+    expect tab.is_focused(css("#hint"))
+    tab.press("enter")
+  }
+
+  expect tab.is_visible("The town stands again")
+}
+
 test "a hint turns to its mark, and changes nothing until it's followed" {
   tab = open_tab("/")
   build(tab, "A1=4 A2=1 C2=4 A3=5 B3=3 C3=2")
   tab.click("Hint")
+  expect tab.attribute(cell("A1"), "aria-pressed") == "true" and tab.value("Sun") == "30"
+  for target in [cell("C3"), css("#sketch-noon")] { tab.click(target) }
+  tab.click("Tell me more")
   expect message(tab).starts_with("A1 is shaded in the evening, and has 4 floors. Only B1")
   expect tab.attribute(cell("A1"), "aria-pressed") == "true" and tab.value("Sun") == "30"
   expect heights(tab) == "4 1–5 1 1 5 4 5 3 2"
@@ -20,7 +64,7 @@ test "a broken mark is reported, and a hint offers to erase the mistake" {
   tab = open_tab("/")
   build(tab, "C2=2")
   expect message(tab) == "C2 is sunny in the morning, but with your heights it can't be."
-  tab.click("Hint")
+  ask_in_full(tab)
   expect message(tab) == "It doesn't have 2 floors."
   tab.click("Erase C2")
   expect heights(tab) == fresh_hamlet
@@ -29,7 +73,7 @@ test "a broken mark is reported, and a hint offers to erase the mistake" {
 test "a hint goes as soon as the plan changes" {
   tab = open_tab("/")
   build(tab, "C2=2")
-  tab.click("Hint")
+  ask_in_full(tab)
   expect tab.is_visible("Erase C2")
   tab.click(each("Undo", "Exactly 4", "Start over"))
   expect tab.is_visible("Hint") and not tab.is_visible("Erase C2")
@@ -41,7 +85,7 @@ test "a hint goes when another tab changes the plan, or another town is opened" 
   one.click("Hint")
   expect not one.is_visible("Hint")
   build(two, "C2=2")
-  one.click("Hint")
+  ask_in_full(one)
   expect one.is_visible("Erase C2")
   one.click("Next number")
   expect one.is_visible("Hint")

@@ -2,7 +2,7 @@
 import router
 import storage
 import widgets/toasts
-import ./rules/clue { Hour }
+import ./rules/clue { Clue, Hour }
 import ./rules/day { Time, dusk, hour_at, nearest_hour, time_of }
 import ./rules/game { Game, Hint }
 import ./rules/generator { generate }
@@ -21,8 +21,11 @@ pub var town = TownId.from_slug(@link else "") else saving.progress.latest()
 pub var history = resume(@town)
 pub live current = @history.current()
 pub var selected = @current.first_marked_roof()
-pub var hint: Hint? = none
 pub var time: Time = time_of(:morning)
+
+// A hint says little until the player asks for more.
+pub var hint: Hint? = none
+pub var is_hint_explained = false
 
 // The bound that ">" or "<" has begun on the selected plot, while it waits for its digit.
 pub var awaited: Bound? = none
@@ -161,14 +164,22 @@ fn save() { saving.save(@town, @current) }
 
 pub fn ask_for_hint() {
   @hint = @current.hint()
+  @is_hint_explained = false
+  if @hint is some(:step(step)) { turn_to(step.clue) }
+}
+
+pub fn explain_hint() {
   offered = @hint else return
+  @is_hint_explained = true
   match offered {
     :mistake(plot) => select(plot)
-    :step(step) => {
-      select(step.clue.roof)
-      show_hour(step.clue.hour)
-    }
+    :step(step) => turn_to(step.clue)
   }
+}
+
+fn turn_to(mark: Clue) {
+  select(mark.roof)
+  show_hour(mark.hour)
 }
 
 pub fn follow_hint() {

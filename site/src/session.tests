@@ -113,7 +113,7 @@ test "each kind of change is saved" {
   build(tab, "A1=2")
   for (presses, expected) in [
     ("Undo,Redo", "2 1–5 1 1–5 5 1–5 1–5 1–4 1–5"),
-    ("Hint,Erase A1", "1–5 1–5 1 1–5 5 1–5 1–5 1–4 1–5"),
+    ("Hint,Tell me more,Erase A1", "1–5 1–5 1 1–5 5 1–5 1–5 1–4 1–5"),
     ("Exactly 3,Undo", "1–5 1–5 1 1–5 5 1–5 1–5 1–4 1–5"),
     ("Start over", fresh_hamlet),
   ] {
@@ -156,7 +156,7 @@ test "a link that names no town opens the latest one, and says so" {
   set_time_limit(2m)
   notice = "That link names no town, so Village No. 2 was opened instead."
   tab = open_town("village-2")
-  for _ in 0..2 { tab.click(css(".guide button")) }
+  for _ in 0..3 { tab.click(css("#hint")) }
   played = heights(tab)
   for slug in ["city-3.", "city-0", "city-10000"] {
     tab.visit("/?town={slug}")
@@ -299,7 +299,7 @@ test "whichever other town was saved last, pressing what's already chosen change
   here = each(Level.hamlet, Level.village, Level.borough, Level.city)
   tab = open_tab("/?town={here.name}-2")
   tab.set_frame_rate(1)
-  for _ in 0..2 { tab.click(css(".guide button")) }
+  for _ in 0..3 { tab.click(css("#hint")) }
   expect tab.is_enabled("Undo")
 
   before = tab.screen()
