@@ -61,6 +61,8 @@ test "Undo and Redo outlast a reload, and moves in 19 other towns" {
   tab.reload()
   tab.click("Redo")
   expect heights(tab) == "4 5 1 2 5 1–5 1–5 1–5 1–5" and tab.is_disabled("Redo")
+  tab.click("Hint")
+  expect tab.is_visible("Go back 1 move")
   for _ in 0..3 { tab.click("Undo") }
   expect heights(tab) == fresh_hamlet and tab.is_disabled("Undo")
 }

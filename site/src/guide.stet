@@ -4,15 +4,39 @@ import ./mark { Mark }
 import ./session
 import ./wording
 
+live moves_astray = if session.hint is some(:mistake(_)) {
+  session.history.moves_astray()
+} else {
+  none
+}
+
 pub view Guide() {
   <div class="guide" class.won={session.is_won} tabindex="-1">
     <div class="message" role="status"><Message/></div>
     if not session.is_won {
-      // One button goes through every stage, so that it keeps the focus from hint to hint.
-      <button id="hint" class.primary={session.hint is not none} on.click={press_hint()}>
-        <Icon name={icons.lightbulb}/>
-        {hint_label()}
-      </button>
+      <div class="choices">
+        if @moves_astray is some(count) {
+          <button
+            class="primary"
+            on.click={
+              session.go_back()
+              Window.focus("hint")
+            }
+          >
+            <Icon name={icons.undo_2}/>
+            "Go back {wording.moves(count)}"
+          </button>
+        }
+        // One button goes through every stage, so that it keeps the focus from hint to hint.
+        <button
+          id="hint"
+          class.primary={session.hint is not none and @moves_astray is none}
+          on.click={press_hint()}
+        >
+          <Icon name={icons.lightbulb}/>
+          {hint_label()}
+        </button>
+      </div>
     } else {
       <div class="choices">
         if session.town.neighbor(1) is some(next) {
@@ -52,6 +76,10 @@ view Message() {
   if session.is_won {
     <h3>"The town stands again"</h3>
     <p>"Every sketch agrees, and no other heights would do."</p>
+    if session.slip is some(slip) { <p>"{wording.blame(slip)}."</p> }
+  } else if session.slip is some(slip) {
+    <h3>{wording.blame(slip)}</h3>
+    <p>"Your plan is sound again. Redo retraces what was undone."</p>
   } else if session.hint is some(:step(step)) {
     <h3>"Look at {step.clue.roof.name()}"</h3>
     if session.is_hint_explained {
@@ -60,8 +88,13 @@ view Message() {
       <p>"{wording.statement(step.clue)}."</p>
     }
   } else if session.hint is some(:mistake(_)) and not session.is_hint_explained {
-    <h3>"There's a mistake in your plan"</h3>
-    <p>"At least one range has lost its true height."</p>
+    if @moves_astray is some(count) {
+      <h3>"Your plan went astray {wording.moves(count)} ago"</h3>
+      <p>"You can go back to just before the slip."</p>
+    } else {
+      <h3>"There's a mistake in your plan"</h3>
+      <p>"It was made before any move that Undo can reach."</p>
+    }
   } else if session.hint is some(:mistake(plot)) {
     <h3>"{plot.name()} has gone astray"</h3>
     <p>"It doesn't have {wording.floors_in(session.current.plan.at(plot))}."</p>

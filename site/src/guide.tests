@@ -90,3 +90,69 @@ test "a hint goes when another tab changes the plan, or another town is opened" 
   one.click("Next number")
   expect one.is_visible("Hint")
 }
+
+test "going back names the slip, and Redo brings the whole plan back" {
+  set_time_limit(2m)
+  tab = open_town("hamlet-1")
+  tab.click(cell("C2"))
+  for key in [">", "4"] { tab.press(key) }
+  build(tab, "A2=2 A1=5 A3=5")
+  spoiled = heights(tab)
+  tab.click("Hint")
+  expect tab.texts(css(".message > *"))
+    == ["Your plan went astray 3 moves ago", "You can go back to just before the slip."]
+  expect is_selected(tab, "A3") and offers(tab) == ["Go back 3 moves", "Tell me more"]
+
+  tab.press_in("Go back 3 moves", "enter")
+  expect heights(tab) == "1–5 1–5 1 1–5 5 4–5 1–5 1–5 1–5" and is_selected(tab, "A2")
+  expect tab.is_visible("Setting A2 to 2 was the slip") and tab.is_focused("Hint")
+  for _ in 0..3 { tab.click("Redo") }
+  expect heights(tab) == spoiled and not tab.is_visible("Setting A2 to 2 was the slip")
+
+  ask_in_full(tab)
+  expect tab.is_visible("A1 has gone astray") and offers(tab) == ["Go back 3 moves", "Erase A1"]
+}
+
+test "going back passes over a slip that was mended, unless another came first" {
+  (towers, offer, left, slip) = each(
+    ("A1=2 A1=4 B1=5 A2=2", "Go back 1 move", "4 5 1 1–5 5 1–5 1–5 1–5 1–5", "A2 to 2"),
+    ("A1=2 B1=3 A1=4", "Go back 3 moves", fresh_hamlet, "A1 to 2"),
+  )
+
+  tab = open_town("hamlet-1")
+  build(tab, towers)
+  for label in ["Hint", offer] { tab.click(label) }
+  expect heights(tab) == left and tab.is_visible("Setting {slip} was the slip")
+  tab.click("Hint")
+  expect not tab.is_visible("Setting {slip} was the slip") and offers(tab) == ["Tell me more"]
+}
+
+test "going back stops at a new start, and is saved as Undo is" {
+  tab = open_town("hamlet-1")
+  build(tab, "A1=2")
+  tab.click("Start over")
+  build(tab, "B1=3")
+  for label in ["Hint", "Go back 1 move"] { tab.click(label) }
+  tab.reload()
+  expect heights(tab) == fresh_hamlet and tab.is_enabled("Redo")
+  tab.click("Undo")
+  expect heights(tab) == "2 1–5 1 1–5 5 1–5 1–5 1–5 1–5"
+}
+
+test "going back to a town that was won still names the slip, and keeps the focus" {
+  tab = open_town("hamlet-1")
+  playing.solve_hamlet(tab)
+  build(tab, "C3=1")
+  tab.click("Hint")
+  tab.press_in("Go back 1 move", "enter")
+  expect tab.is_visible("The town stands again") and tab.is_visible("Setting C3 to 1 was the slip.")
+  expect tab.is_focused(css(".guide"))
+}
+
+test "with no sound plan to go back to, a hint only says that there's a mistake" {
+  (one, two) = (open_town("hamlet-1"), open_town("hamlet-1"))
+  build(two, "A1=2")
+  build(one, "B1=5")
+  one.click("Hint")
+  expect one.is_visible("There's a mistake in your plan") and offers(one) == ["Tell me more"]
+}

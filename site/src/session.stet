@@ -7,7 +7,7 @@ import ./rules/day { Time, dusk, hour_at, nearest_hour, time_of }
 import ./rules/game { Game, Hint }
 import ./rules/generator { generate }
 import ./rules/grid { Plot }
-import ./rules/history { History }
+import ./rules/history { History, Slip }
 import ./rules/level { Level, TownId }
 import ./rules/plan { Bound, Range }
 import ./saving
@@ -26,6 +26,9 @@ pub var time: Time = time_of(:morning)
 // A hint says little until the player asks for more.
 pub var hint: Hint? = none
 pub var is_hint_explained = false
+
+// The move that going back has just undone, which is named until the next hint or change.
+pub var slip: Slip? = none
 
 // The bound that ">" or "<" has begun on the selected plot, while it waits for its digit.
 pub var awaited: Bound? = none
@@ -68,6 +71,7 @@ fn take_up(take other: History) {
   play_day.stop()
   @history = other
   @hint = none
+  @slip = none
   end_wait()
 }
 
@@ -152,9 +156,17 @@ pub fn step_forward() {
   if @history.redo() { after_change() }
 }
 
+pub fn go_back() {
+  found = @history.go_back() else return
+  after_change()
+  @slip = found
+  select(found.plot)
+}
+
 fn after_change() {
   play_day.stop()
   @hint = none
+  @slip = none
   end_wait()
   saving.note_moves(@town, @history)
   save()
@@ -165,6 +177,7 @@ fn save() { saving.save(@town, @current) }
 pub fn ask_for_hint() {
   @hint = @current.hint()
   @is_hint_explained = false
+  @slip = none
   if @hint is some(:step(step)) { turn_to(step.clue) }
 }
 

@@ -2,10 +2,13 @@
 import ./rules/clue { Clue, Margin }
 import ./rules/day { Time }
 import ./rules/deduction { Deduction }
+import ./rules/history { Slip }
 import ./rules/plan { Bound, Plan, Range }
 import ./rules/sun { Light, Sun, unit }
 
 pub fn floors(count: Int) -> Text { count.with_noun("floor", "floors") }
+
+pub fn moves(count: Int) -> Text { count.with_noun("move", "moves") }
 
 pub fn floors_in(range: Range) -> Text {
   if range.is_settled() { floors(range.low) } else { "{range.low} to {range.high} floors" }
@@ -91,6 +94,10 @@ pub fn reasoning(step: Deduction, plan: Plan) -> Text {
     :casts_shadow => ", and has {at_least(roof)}. Only {name} could shade it, "
       + "and for that it needs at least {floors(step.range.low)}."
   }
+}
+
+pub fn blame(slip: Slip) -> Text {
+  "Setting {slip.plot.name()} to {slip.range.label()} was the slip"
 }
 
 fn at_least(range: Range) -> Text {

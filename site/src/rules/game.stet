@@ -102,6 +102,16 @@ pub fn Game.is_won(self) -> Bool {
   @broken_clues().is_empty()
 }
 
+// The first plot whose range has lost its true height. A plan with none is sound.
+pub fn Game.first_mistake(self) -> Plot? {
+  claim (result is none) == allows(@plan, @puzzle.answer)
+  claim if result is some(plot) {
+    plot.is_within(@side()) and not @plan.at(plot).has(@puzzle.answer.at(plot))
+  }
+
+  plots(@side()).first_where(plot => not @plan.at(plot).has(@puzzle.answer.at(plot)))
+}
+
 pub type Hint = mistake(Plot) | step(Deduction)
 
 // Points out a range that has lost its true height, or else offers the next deduction.
@@ -129,8 +139,7 @@ pub fn Game.hint(self) -> Hint? {
       and has_true_reason(@plan, found)
   }
 
-  wrong = plots(@side()).first_where(plot => not @plan.at(plot).has(@puzzle.answer.at(plot)))
-  if wrong is some(plot) { return :mistake(plot) }
+  if @first_mistake() is some(plot) { return :mistake(plot) }
 
   // The step that leaves the narrowest range is the most useful one.
   steps = @puzzle.evidence.clues.filter_map(clue => deduce(@plan, clue))

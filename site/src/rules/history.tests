@@ -39,3 +39,29 @@ test "the latest 1,000 moves can be undone and redone" {
   for _ in 0..1000 { expect history.redo() }
   expect not history.redo() and top_row(history) == "4 3 1"
 }
+
+test "going back stops at the latest sound plan, and names the move that left it" {
+  (towers, count, row, slip) = each(
+    ("A1=2 A1=4 B1=5 A2=2", 1, "4 5 1", "A2"),
+    ("A1=2 B1=3 A1=4", 3, "1–5 1–5 1", "A1"),
+    ("B1=5 C3=1 A1=2 C3=2", 3, "1–5 5 1", "C3"),
+  )
+
+  var history = first_hamlet()
+  build(edit history, towers)
+  before = history
+  expect history.moves_astray() == count
+  expect history.go_back()?.plot == plot(slip) and top_row(history) == row
+  expect history.moves_astray() == 0 and history.go_back() is none
+  for _ in 0..count { expect history.redo() }
+  expect history == before
+}
+
+test "going back doesn't look among the moves that were undone" {
+  var history = first_hamlet()
+  build(edit history, "A1=2")
+  history = History(history.current())
+  build(edit history, "B1=5 A1=4")
+  expect history.undo() and history.moves_astray() is none
+  expect history.go_back() is none and top_row(history) == "2 5 1"
+}
