@@ -21,6 +21,7 @@ h3 { margin-bottom: 3px; font: italic 600 1.15rem var(--font-heading); }
 h3:not(.danger) { color: var(--gold); }
 .won h3 { font-size: 1.6rem; }
 p { color: #d9dcf2; font-size: 0.9rem; line-height: 1.45; }
+.record { color: var(--paper); font-weight: 600; }
 .choices { display: grid; gap: 6px; }
 
 /* In one column this may be below the window, where a win would go unnoticed. */

@@ -1,6 +1,7 @@
 // One message at a time about what to do next.
 import icons { Icon }
 import ./mark { Mark }
+import ./saving
 import ./session
 import ./wording
 
@@ -76,6 +77,9 @@ view Message() {
   if session.is_won {
     <h3>"The town stands again"</h3>
     <p>"Every sketch agrees, and no other heights would do."</p>
+    if saving.progress.aid_of(session.town) is some(:hints(count)) {
+      <p class="record">{wording.first_win(count)}</p>
+    }
     if session.slip is some(slip) { <p>"{wording.blame(slip)}."</p> }
   } else if session.slip is some(slip) {
     <h3>{wording.blame(slip)}</h3>

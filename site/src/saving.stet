@@ -49,13 +49,14 @@ pub fn read_again() {
   if stored_text() != @saved.text { @saved = load() }
 }
 
-pub fn save(town: TownId, game: Game) {
+pub fn save(town: TownId, game: Game, is_hint: Bool = false) {
   read_again()
   if replace(edit @saved.is_damaged, false) {
     toasts.show("Some saved progress couldn't be read.", kind: :warning, duration: 0s)
   }
 
-  draft = Draft(town, game, @saved.progress, was_won: @progress.has_won(town))
+  waiting = @drafts.first_where(it => it.town == town)
+  draft = Draft(town, game, @saved.progress, waiting: waiting, is_hint: is_hint)
   @drafts.retain(it => it.town != town)
   @drafts.push(draft)
 

@@ -175,6 +175,9 @@ fn after_change() {
 fn save() { saving.save(@town, @current) }
 
 pub fn ask_for_hint() {
+  // Saving the count mustn't undo a move that this tab hasn't yet heard of.
+  follow_other_tab()
+  saving.save(@town, @current, is_hint: true)
   @hint = @current.hint()
   @is_hint_explained = false
   @slip = none

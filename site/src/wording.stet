@@ -100,6 +100,10 @@ pub fn blame(slip: Slip) -> Text {
   "Setting {slip.plot.name()} to {slip.range.label()} was the slip"
 }
 
+pub fn first_win(hints: Size) -> Text {
+  "First restored {if hints == 0 { "unaided" } else { "with {hints.with_noun("hint", "hints")}" }}"
+}
+
 fn at_least(range: Range) -> Text {
   if range.is_settled() { floors(range.low) } else { "at least {floors(range.low)}" }
 }

@@ -4,8 +4,18 @@ import ./game { Game }
 import ./grid { plots }
 import ./level { Level, TownId }
 import ./plan { Range }
+import ./puzzle { Puzzle }
 
-pub data Visit { town: TownId, ranges: List<Range>, was_won: Bool }
+// The hints that a town has had, up to its first win. One that was begun before hints were counted
+// stays uncounted.
+pub type Aid = hints(Size) | uncounted
+
+fn Aid.plus(self, more: Size) -> Aid {
+  if self is :hints(count) { :hints(count + more) } else { :uncounted }
+}
+
+// `aid` is none in an older save.
+pub data Visit { town: TownId, ranges: List<Range>, was_won: Bool, aid: Aid? = none }
 Visit is Json
 
 // Each town has one visit at most, and the latest comes last.
@@ -39,7 +49,7 @@ fn visits_within(text: Str) -> List<Visit> {
 }
 
 // A town that has been won stays so, even if it's played again.
-pub fn Progress.record(edit self, town: TownId, ranges: [Range], is_won: Bool) {
+pub fn Progress.record(edit self, town: TownId, ranges: [Range], is_won: Bool, aid: Aid? = none) {
   // Saving one town never loses another.
   claim every visit in old @visits { visit.town == town or @visits.has(visit) }
 
@@ -56,9 +66,16 @@ pub fn Progress.record(edit self, town: TownId, ranges: [Range], is_won: Bool) {
     @has_won(other) == ((old self).has_won(other) or (other == town and is_won))
   }
 
+  // The first win fixes a town's record.
+  claim every other: TownId {
+    @aid_of(other)
+      == if other == town and not (old self).has_won(town) { aid } else { (old self).aid_of(other) }
+  }
+
   was_won = is_won or @has_won(town)
+  kept_aid = if @has_won(town) { @aid_of(town) } else { aid }
   @visits.retain(it => it.town != town)
-  @visits.push(Visit { town, ranges, was_won })
+  @visits.push(Visit { town, ranges, was_won, aid: kept_aid })
 }
 
 pub fn Progress.has_won(self, town: TownId) -> Bool {
@@ -68,6 +85,17 @@ pub fn Progress.has_won(self, town: TownId) -> Bool {
 pub fn Progress.ranges_of(self, town: TownId) -> List<Range> {
   visit = @visits.first_where(it => it.town == town) else return []
   visit.ranges
+}
+
+pub fn Progress.aid_of(self, town: TownId) -> Aid? {
+  (try @visits.first_where(it => it.town == town)).aid
+}
+
+// A town that an older save has only opened is counted from now on.
+fn Progress.aid_so_far(self, town: TownId, puzzle: Puzzle) -> Aid {
+  if @aid_of(town) is some(aid) { return aid }
+  is_untouched = Game.resumed(puzzle, @ranges_of(town)).ranges() == Game(puzzle).ranges()
+  if is_untouched and not @has_won(town) { :hints(0) } else { :uncounted }
 }
 
 pub fn Progress.latest(self) -> TownId { @visits.last()?.town else @latest_at(:hamlet) }
@@ -82,12 +110,29 @@ pub fn Progress.wins_at(self, level: Level) -> Size {
 
 // A plan that's waiting to be saved. `base` is the plan that it was meant to replace, so a saved
 // range that differs from that is a move that another tab has made since.
-pub data Draft { town: TownId, base: List<Range>, ranges: List<Range>, was_won: Bool }
+// `aid` is the town's count as this tab knows it, and `new_hints` is the part that isn't yet saved.
+pub data Draft {
+  town: TownId,
+  base: List<Range>,
+  ranges: List<Range>,
+  was_won: Bool,
+  aid: Aid,
+  new_hints: Size,
+}
 
-pub fn Draft.new(town: TownId, game: Game, saved: Progress, was_won: Bool = false) -> Draft {
+// `waiting` is the town's earlier draft, which this one replaces.
+pub fn Draft.new(
+  town: TownId,
+  game: Game,
+  saved: Progress,
+  waiting: Draft? = none,
+  is_hint: Bool = false,
+) -> Draft {
   // If no other tab has moved, the whole plan is saved.
   claim result.town == town and result.merged_with(saved.ranges_of(town)) == game.ranges()
 
+  was_won = saved.has_won(town) or (waiting?.was_won else false)
+  added = if is_hint and not was_won { 1 } else { 0 }
   known = saved.ranges_of(town)
   fresh = Game(game.puzzle).ranges()
   Draft {
@@ -95,7 +140,23 @@ pub fn Draft.new(town: TownId, game: Game, saved: Progress, was_won: Bool = fals
     base: List.filled_by(fresh.size, index => known.get(index) else fresh[index]),
     ranges: game.ranges(),
     was_won: was_won or game.is_won(),
+    aid: (waiting?.aid_with(saved) else saved.aid_so_far(town, game.puzzle)).plus(added),
+    new_hints: (waiting?.new_hints else 0) + added,
   }
+}
+
+fn Draft.aid_with(self, saved: Progress) -> Aid {
+  match (saved.aid_of(@town), @aid) {
+    (some(:hints(theirs)), :hints(ours)) => :hints(max(theirs + @new_hints, ours))
+    (none, _) if not @is_overtaken(saved.ranges_of(@town)) => @aid
+    // This includes a move that an older version of the page has saved since.
+    else => :uncounted
+  }
+}
+
+fn Draft.is_overtaken(self, saved: [Range]) -> Bool {
+  shared = min(saved.size, @base.size)
+  saved[..shared] != @base[..shared]
 }
 
 fn Draft.merged_with(self, saved: [Range]) -> List<Range> {
@@ -132,7 +193,8 @@ pub fn Progress.with_drafts(self, drafts: [Draft]) -> Progress {
 
   var merged = self
   for draft in drafts {
-    merged.record(draft.town, draft.merged_with(merged.ranges_of(draft.town)), draft.was_won)
+    ranges = draft.merged_with(merged.ranges_of(draft.town))
+    merged.record(draft.town, ranges, draft.was_won, aid: draft.aid_with(merged))
   }
 
   merged

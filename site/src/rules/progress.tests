@@ -1,3 +1,7 @@
+import ./generator { generate }
+import ./helpers { plot }
+import ./plan { exactly }
+
 table Scrap   | text: Str {
   number      | "7"
   word        | "null"
@@ -47,4 +51,42 @@ test "a save that's cut short, or laid out by hand, gives up its whole towns" (
 test "text with no town in it is damaged, and gives nothing" {
   expect read_save(each("", "oops", "null", `{"visits": 7}`, `}{`))
     == Reading { progress: none, is_damaged: true }
+}
+
+const hamlet = TownId { level: :hamlet, number: 1 }
+
+fn fresh_game() -> Game { Game(generate(hamlet)) }
+
+fn won_game() -> Game {
+  made = generate(hamlet)
+  Game.resumed(made, plots(3).map(it => exactly(made.answer.at(it))))
+}
+
+fn save_with(game: Game, aid: Aid?) -> Progress {
+  Progress { visits: [Visit { town: hamlet, ranges: game.ranges(), was_won: game.is_won(), aid }] }
+}
+
+test "a count is saved in this form" {
+  (aid, text) = each((Aid.hints(3), `{"hints":3}`), (Aid.uncounted, `"uncounted"`))
+  expect json.encode(Visit { town: hamlet, ranges: [], was_won: false, aid })
+    == `{"town":{"level":"hamlet","number":1},"ranges":[],"was_won":false,"aid":` + text + "}"
+}
+
+test "a hint that waited is added to those that were saved meanwhile, unless the town was won" {
+  draft = Draft(hamlet, fresh_game(), save_with(fresh_game(), :hints(2)), is_hint: true)
+  expect save_with(fresh_game(), :hints(4)).with_drafts([draft]).aid_of(hamlet) == :hints(5)
+  expect save_with(won_game(), :hints(4)).with_drafts([draft]).aid_of(hamlet) == :hints(4)
+}
+
+test "a win that waited isn't called unaided because the save was cleared to make room" {
+  (aid, expected) = each<(Aid?, Aid)>((:hints(2), :hints(2)), (none, :uncounted))
+  draft = Draft(hamlet, fresh_game(), save_with(won_game(), aid))
+  expect (Progress {}).with_drafts([draft]).aid_of(hamlet) == expected
+}
+
+test "a move by an older version of the page leaves a waiting town with no count" {
+  var theirs = fresh_game()
+  theirs.set(plot("A1"), exactly(4))
+  draft = Draft(hamlet, fresh_game(), Progress {})
+  expect save_with(theirs, none).with_drafts([draft]).aid_of(hamlet) == :uncounted
 }
