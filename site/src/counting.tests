@@ -6,7 +6,7 @@ import ./playing { build, heights, open_town, solve_hamlet }
 import ./rules/game { Game }
 import ./rules/generator { generate }
 import ./rules/helpers { plot }
-import ./rules/level { TownId }
+import ./rules/level { Level, TownId }
 import ./rules/plan { exactly }
 import ./rules/progress { Progress }
 
@@ -18,11 +18,17 @@ fn record(tab: BrowserTab) -> Text {
   tab.texts(css(".record")).join("")
 }
 
+// What the Hamlet button shows, and what it tells a screen reader.
+fn counts(tab: BrowserTab) -> (Text, Text) {
+  (tab.texts(css(".wins, .unaided")).join(", "), tab.name_of(css(".levels [aria-pressed=true]")))
+}
+
 test "a win by hints alone counts each press of Hint, and none of its later stages" {
   set_time_limit(2m)
   tab = open_town("hamlet-1")
   for _ in 0..3 * 12 { tab.click(css("#hint")) }
   expect record(tab) == "First restored with 12 hints"
+  expect counts(tab) == ("1", "Hamlet, 1 restored")
 }
 
 test "a win by hand is unaided for good, whatever Undo, red marks and later hints there were" {
@@ -33,10 +39,12 @@ test "a win by hand is unaided for good, whatever Undo, red marks and later hint
   tab.click("Undo")
   solve_hamlet(tab)
   expect record(tab) == "First restored unaided"
+  expect counts(tab) == ("1, 1 unaided", "Hamlet, 1 restored, 1 unaided")
   for label in ["Start over", "Hint"] { tab.click(label) }
   solve_hamlet(tab)
   tab.reload()
   expect record(tab) == "First restored unaided"
+  expect counts(tab) == ("1, 1 unaided", "Hamlet, 1 restored, 1 unaided")
 }
 
 test "a hint counts through a new start and a reload, from any tab, and if it had to wait" {
@@ -135,6 +143,7 @@ test "of an older save's towns, only one that was merely opened gets a count" {
   }
 
   expect record(tab) == "First restored unaided"
+  expect counts(tab) == ("3, 1 unaided", "Hamlet, 3 restored, 1 unaided")
 }
 
 test "starting over doesn't give an older save's town a count" {
@@ -144,4 +153,19 @@ test "starting over doesn't give an older save's town a count" {
   tab.reload()
   solve_hamlet(tab)
   expect record(tab) == ""
+}
+
+test "every size's counts fit a phone" {
+  var earlier = Progress {}
+  for level in Level.all {
+    for number in 1..=12 {
+      earlier.record(TownId { level, number }, [], true, aid: :hints(0))
+    }
+  }
+
+  tab = open_town("hamlet-1")
+  tab.store(:unsent, "progress", json.encode(earlier))
+  tab.resize(360, 740)
+  expect tab.texts(css(".unaided")) == List.filled(4, "12 unaided")
+  expect not tab.overflows_horizontally(css("html, .levels, .levels button"))
 }

@@ -1,5 +1,8 @@
 .levels { background: var(--panel); }
 .levels [aria-pressed="true"] { background: #3a4070; color: var(--paper); }
+.levels button { flex-direction: column; justify-content: center; gap: 0; padding-block: 0; }
+.name { display: flex; align-items: center; gap: 6px; line-height: 1.15; }
+.unaided { color: var(--gold); font-size: 0.66rem; line-height: 1.1; }
 
 .wins {
   padding: 0 5px;

@@ -48,7 +48,7 @@ test "a win is counted once, and stays when the town is played again" {
   tab = open_tab("/")
   solve_hamlet(tab)
   for label in ["Undo", "Redo", "Next town", "Previous number", "Start over"] { tab.click(label) }
-  expect town_shown(tab) == "Hamlet, 1 restored No. 1" and tab.is_visible("Village")
+  expect town_shown(tab) == "Hamlet, 1 restored, 1 unaided No. 1" and tab.is_visible("Village")
 }
 
 test "a link opens its town" {
@@ -137,7 +137,7 @@ test "no plan, win or choice of town relies on storage that a crash can take" {
   }
 
   tab.visit("/")
-  expect town_shown(tab) == "Hamlet, 1 restored No. 2" and heights(tab) == played
+  expect town_shown(tab) == "Hamlet, 1 restored, 1 unaided No. 2" and heights(tab) == played
   tab.click("Previous number")
   expect tab.is_visible("The town stands again")
 }
@@ -257,7 +257,7 @@ test "a win that couldn't be saved is kept through a new start and a change of t
   tab.set_storage_full(false)
   build(tab, "A1=4")
   tab.reload()
-  tab.click("Hamlet, 1 restored")
+  tab.click("Hamlet, 1 restored, 1 unaided")
   expect heights(tab) == "2 1–5 1 1–5 5 1–5 1–5 1–5 1–5"
 }
 

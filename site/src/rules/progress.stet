@@ -108,6 +108,10 @@ pub fn Progress.wins_at(self, level: Level) -> Size {
   @visits.count(it => it.town.level == level and it.was_won)
 }
 
+pub fn Progress.unaided_wins_at(self, level: Level) -> Size {
+  @visits.count(it => it.town.level == level and it.was_won and it.aid == :hints(0))
+}
+
 // A plan that's waiting to be saved. `base` is the plan that it was meant to replace, so a saved
 // range that differs from that is a move that another tab has made since.
 // `aid` is the town's count as this tab knows it, and `new_hints` is the part that isn't yet saved.
