@@ -21,7 +21,7 @@ pub view Guide() {
             class="primary"
             on.click={
               session.go_back()
-              Window.focus("hint")
+              if not session.is_won { Window.focus("hint") }
             }
           >
             <Icon name={icons.undo_2}/>
