@@ -1,5 +1,6 @@
 import test_tabs { BrowserTab, css, open_blank_tab, open_tab, wait }
-import ./playing { build, fresh_hamlet, heights, solve_hamlet }
+import ./playing { build, fresh_hamlet, heights, save_after, solve_hamlet }
+import ./rules/level { TownId }
 
 with test_tabs
 
@@ -43,9 +44,7 @@ test "nothing covers a city's digits, and each sketch's title is clear of its co
     wait(1s)
     expect tab.count(css(".margin")) > 0
     expect clashes(tab, ".height, .pin") == 0 and clashes(tab, ".height, .margin") == 0
-
-    // A narrower window has no room for a tag between two marks.
-    expect width < 1280 or clashes(tab, ".pin, .margin") == 0
+    expect clashes(tab, ".pin, .margin") == 0
   }
 
   counts = tab.bounding_boxes(css(".score"))
@@ -56,6 +55,25 @@ test "nothing covers a city's digits, and each sketch's title is clear of its co
   }
 
   expect not tab.overflows_horizontally(css("html, .sketch"))
+}
+
+test "no tick covers a digit or a tag, in a city that's half built or won" {
+  set_time_limit(2m)
+  tab = open_blank_tab()
+  tab.set_reduced_motion(true)
+  tab.store(:local, "progress", save_after(TownId { level: :city, number: 1 }, each(35, 99)))
+  tab.visit("/")
+  tab.set_frame_rate(1)
+  for (width, height) in [(1280, 620), (1920, 1080), (1024, 768), (560, 900), (360, 740)] {
+    tab.resize(width, height)
+    for (plot, hour) in [("A4", "e"), ("F1", "m"), ("C2", "m"), ("D6", "n")] {
+      tab.click(playing.cell(plot))
+      tab.press(hour)
+      wait(1s)
+      expect tab.count(css(".tick")) > 5 and tab.count(css(".margin")) > 0
+      expect clashes(tab, ".height, .pin") == 0 and clashes(tab, ".pin, .margin") == 0
+    }
+  }
 }
 
 test "the notices cover no control that's needed for play" {

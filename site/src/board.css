@@ -1,4 +1,5 @@
 .board {
+  container-type: inline-size;
   grid-area: board;
   display: grid;
   grid-template-columns: 1rem repeat(var(--side), minmax(0, 1fr));
@@ -10,6 +11,7 @@
 .axis { place-self: center; color: var(--muted-foreground); font-size: 0.75rem; }
 
 .cell {
+  --foot: 0px;
   container-type: inline-size;
   position: relative;
   display: grid;
@@ -17,13 +19,18 @@
   width: 100%;
   aspect-ratio: 1;
   /* However narrow a plot gets, its marks and tag fit above and below its digits. */
-  min-height: 2.75rem;
-  padding: 0;
+  min-height: calc(2.75rem + var(--foot));
+  padding: 0 0 var(--foot);
   border-radius: 6px;
   background: #2c3152;
   color: var(--paper);
   cursor: pointer;
   transition: background-color 0.2s;
+}
+
+/* A narrow city has no room for a tag between two marks, so the tag gets a strip below them. */
+@container (width < 20rem) {
+  .city .cell { --foot: 0.8rem; }
 }
 
 .cell:hover { filter: brightness(1.12); }
@@ -56,10 +63,11 @@
   --reach: calc(50% - var(--size) / 2 - 3cqw);
   position: absolute;
   left: calc(50% + var(--reach) * var(--across) / 12);
-  top: calc(50% + var(--reach) * var(--down) / 12);
+  top: calc(50% - var(--foot) / 2 + (var(--reach) - var(--foot) / 2) * var(--down) / 12);
   translate: -50% -50%;
   scale: 0.62;
   transition: scale 0.2s;
 }
 
+.pin.ticked { scale: 0.8; }
 .pin.current { scale: 1; }

@@ -10,6 +10,7 @@ pub view Board() {
 
   <div
     class="board"
+    class.city={session.town.level == :city}
     role="group"
     aria-label="Town plan"
     style.--side={@side}
@@ -69,10 +70,12 @@ view Cell(plot: Plot) {
     }
     // Each mark sits on the side of the roof that faces its sun.
     for it in @marks key it.hour {
+      verdict = it.verdict(session.current.plan)
       <Mark
         light={it.light}
-        is_broken={it.verdict(session.current.plan) == :broken}
+        verdict={verdict}
         class="pin"
+        class.ticked={verdict == :met}
         class.current={it.hour == session.hour}
         style.--across={it.sun.across}
         style.--down={it.sun.down}
@@ -84,6 +87,10 @@ view Cell(plot: Plot) {
 fn describe(plot: Plot, marks: [Clue]) -> Text {
   var words = "{plot.name()}: {session.current.plan.at(plot).label()}"
   if session.evidence.is_given(plot) { words += ", given" }
-  for it in marks { words += ", {it.hour.name} {it.light.name}" }
+  for it in marks {
+    words += ", {it.hour.name} {it.light.name}"
+    if it.verdict(session.current.plan) == :met { words += " (met)" }
+  }
+
   words
 }

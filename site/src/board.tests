@@ -6,7 +6,7 @@ with test_tabs
 test "each plot shows its marks from all three sketches" {
   tab = open_tab("/")
   expect tab.name_of(cell("B3")) == "B3: 1–5, morning shaded, noon sunny, evening sunny"
-  expect tab.name_of(cell("B2")) == "B2: 5, given, noon sunny"
+  expect tab.name_of(cell("B2")) == "B2: 5, given, noon sunny (met)"
   expect tab.count(css(".cell .mark-sunny")) == 5 and tab.count(css(".cell .mark-shaded")) == 4
 }
 
@@ -28,6 +28,20 @@ test "a mark is ringed while the plan contradicts it" {
   expect tab.count(css("#plot-2-1 .broken")) == 1 and tab.count(css(".cell .broken")) == 1
   build(tab, "C2=4")
   expect tab.count(css(".cell .broken")) == 0
+}
+
+test "a mark is ticked while the plan meets it, for a screen reader too" {
+  tab = open_tab("/")
+  expect tab.count(css(".tick")) == 1 and tab.count(css("#plot-1-1 .tick")) == 1
+  tab.click(cell("C2"))
+  for key in [">", "4"] { tab.press(key) }
+  expect tab.count(css(".tick")) == 2 and tab.count(css("#plot-2-1 .tick")) == 1
+  expect tab.name_of(cell("C2")) == "C2: 4–5, morning sunny (met)"
+  tab.click("Undo")
+  expect tab.count(css(".tick")) == 1 and tab.name_of(cell("C2")) == "C2: 1–5, morning sunny"
+  build(tab, "C2=3")
+  expect tab.count(css("#plot-2-1 .tick")) == 0
+    and tab.name_of(cell("C2")) == "C2: 3, morning sunny"
 }
 
 test "the arrow keys move the selection, and stop at the edge" {

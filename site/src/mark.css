@@ -15,3 +15,18 @@
 }
 
 .broken { box-shadow: 0 0 0 3px var(--alarm), 0 0 10px 3px var(--alarm); }
+
+/* A tick is drawn inside its mark, so it takes no room from a digit or a tag. */
+.tick {
+  display: block;
+  width: 100%;
+  height: 100%;
+  fill: none;
+  stroke: currentColor;
+  stroke-width: 2;
+  stroke-linecap: round;
+  stroke-linejoin: round;
+}
+
+.met.mark-sunny { color: #0f4d2a; }
+.met.mark-shaded { background: #232a5c; color: #a5f5c0; }

@@ -55,7 +55,7 @@ pub fn save(town: TownId, game: Game, is_hint: Bool = false) {
     toasts.show("Some saved progress couldn't be read.", kind: :warning, duration: 0s)
   }
 
-  waiting = @drafts.first_where(it => it.town == town)
+  waiting = copy @drafts.first_where(it => it.town == town)
   draft = Draft(town, game, @saved.progress, waiting: waiting, is_hint: is_hint)
   @drafts.retain(it => it.town != town)
   @drafts.push(draft)
