@@ -1,8 +1,14 @@
-import test_tabs { BrowserTab, TestColor, css, open_tab, role, wait }
+import test_tabs { BrowserTab, TestColor, css, open_blank_tab, open_tab, role, wait }
 import ./paint/camera { Camera }
 import ./paint/pen { Point }
-import ./playing { build, cell, color_in }
+import ./paint/pin { pins_in }
+import ./playing { build, cell, color_in, save_after }
+import ./rules/game { Game }
+import ./rules/generator { generate }
+import ./rules/grid { plots }
 import ./rules/helpers { plot }
+import ./rules/level { TownId }
+import ./rules/plan { exactly }
 
 with test_tabs
 
@@ -64,6 +70,30 @@ test "a pin turns red while the plan breaks its mark" {
     wait(1200ms)
     foot = view_from.project(view_from.place_of(plot("C3")), F64(height))
     expect color_in(tab, "#model", camera.size.0, foot.x, foot.y - 4.25 * radius) == expected
+  }
+}
+
+const first_city = TownId { level: :city, number: 1 }
+
+fn open_won_city() -> BrowserTab {
+  tab = open_blank_tab()
+  tab.set_reduced_motion(true)
+  tab.store(:local, "progress", save_after(first_city, 99))
+  tab.visit("/")
+  tab.set_frame_rate(5)
+  wait(1200ms)
+  tab
+}
+
+test "a built city shows all 12 of its morning's pins" {
+  tab = open_won_city()
+  made = generate(first_city)
+  game = Game.resumed(made, plots(6).map(it => exactly(made.answer.at(it))))
+  pins = pins_in(Scene(game, plot("A1"), Pose.at_rest(game.plan, 6), Angle {}))
+  expect pins.size == 12
+  for it in pins {
+    color = color_in(tab, "#model", camera.size.0, it.head.x, it.head.y)
+    expect color == if it.light == :sunny { "#ffc857" } else { "#2f3672" }
   }
 }
 

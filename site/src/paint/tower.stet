@@ -1,8 +1,7 @@
 // One tower of the model. It's bare timber until its height is settled.
-import ../rules/clue { Verdict }
 import ../rules/sun { Light }
 import ./color { Color, rgb }
-import ./pen { Pen, Point, scatter, square }
+import ./pen { Pen, scatter, square }
 import ./scene { Scene, Tower, Wall, tower_width }
 
 const plasters = [0xfff3dc, 0xf7c0a0, 0xfbe3a8, 0xf3b3a8, 0xd8e6cf, 0xffffff]
@@ -16,11 +15,7 @@ pub fn paint(pen: Pen, scene: Scene, tower: Tower) {
     paint_scaffolding(pen, scene, tower)
   }
 
-  if tower.mark is some((light, verdict)) {
-    paint_pin(pen, scene.camera.project(tower.place, tower.low), scene.camera.scale, light, verdict)
-  } else if scene.is_won {
-    paint_pennant(pen, scene, tower)
-  }
+  if scene.is_won and tower.mark is none { paint_pennant(pen, scene, tower) }
 }
 
 fn paint_wall(pen: Pen, scene: Scene, tower: Tower, wall: Wall) {
@@ -95,22 +90,6 @@ fn paint_scaffolding(pen: Pen, scene: Scene, tower: Tower) {
   }
 
   pen.outline(scene.camera.flat(tower.footprint(), tower.high), pole, width: 0.8)
-}
-
-// A pin carries the sketch's mark, to be compared with the roof that it stands on.
-fn paint_pin(pen: Pen, foot: Point, scale: F64, light: Light, verdict: Verdict) {
-  radius = 2.6 + 0.045 * scale
-  head = foot.moved(0.0, -3.0 * radius)
-  pen.line([foot, head], "#2a2340", width: 1.5)
-  backing = if verdict == :broken { "#f0382c" } else { "#fffdf6" }
-  pen.disc(head, 1.6 * radius, backing, rim: "#2a234080")
-  match light {
-    :sunny => pen.disc(head, radius, "#ffc857", rim: "#6b4410")
-    :shaded => {
-      pen.fill(square(head, 1.7 * radius), "#2f3672")
-      pen.outline(square(head, 1.7 * radius), "#d5dcff", width: 1.3)
-    }
-  }
 }
 
 fn paint_pennant(pen: Pen, scene: Scene, tower: Tower) {
