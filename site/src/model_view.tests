@@ -97,6 +97,21 @@ test "a built city shows all 12 of its morning's pins" {
   }
 }
 
+test "a built city's row numbers stand out from the evening's shadows" {
+  set_time_limit(2m)
+  tab = open_won_city()
+  tab.press("e")
+  wait(1200ms)
+  view_from = Camera(6, 7, Angle {})
+  scale = tab.bounding_box(model).width / camera.size.0
+  for row in 1..=6 {
+    spot =
+      view_from.project(view_from.place_of(plot("A{row}")).moved(-0.75, 0.0), 0.0).scaled(scale)
+    greens = List.filled_by(15, step => tab.color_at(model, spot.x, spot.y - 7.0 + F64(step)).g)
+    expect greens.any(it => it > 220) and greens.any(it => it < 70)
+  }
+}
+
 test "a tap selects the tower in front" {
   tab = open_model()
 

@@ -92,14 +92,16 @@ fn shadows(scene: Scene) -> List<List<Point>> {
   strips
 }
 
+// A pale halo keeps a label readable, whatever light or shadow is on the lawn.
 fn paint_labels(pen: Pen, scene: Scene) {
-  size = 7.0 + 0.07 * scene.camera.scale
+  size = 10.0 + 0.07 * scene.camera.scale
   for line in 0..scene.camera.side {
     below =
       scene.camera.place_of(Plot { column: line, row: scene.camera.side - 1 }).moved(0.0, 0.78)
     beside = scene.camera.place_of(Plot { column: 0, row: line }).moved(-0.75, 0.0)
-    pen.write(column_name(line), scene.camera.project(below, 0.0), size, "#1c2030c0")
-    pen.write("{line + 1}", scene.camera.project(beside, 0.0), size, "#1c2030c0")
+    for (label, place) in [(column_name(line), below), ("{line + 1}", beside)] {
+      pen.write(label, scene.camera.project(place, 0.0), size, "#1c2030", halo: "#fff6dc")
+    }
   }
 }
 

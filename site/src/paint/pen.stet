@@ -66,10 +66,15 @@ pub fn Pen.disc(self, center: Point, radius: F64, color: Str, rim: Str? = none) 
   if rim is some(rim_color) { @stroke(rim_color, 1.3) }
 }
 
-pub fn Pen.write(self, text: Str, center: Point, size: F64, color: Str) {
+pub fn Pen.write(self, text: Str, center: Point, size: F64, color: Str, halo: Str? = none) {
   @context.font = "600 {size}px system-ui, sans-serif"
   @context.text_align = :center
   @context.text_baseline = :middle
+  if halo is some(halo_color) {
+    @set_stroke(halo_color, 0.34 * size)
+    @context.stroke_text(text, center.x, center.y)
+  }
+
   @context.fill_style = color
   @context.fill_text(text, center.x, center.y)
 }
@@ -94,9 +99,13 @@ fn Pen.follow(self, points: [Point]) {
 }
 
 fn Pen.stroke(self, color: Str, width: F64) {
+  @set_stroke(color, width)
+  @context.stroke()
+}
+
+fn Pen.set_stroke(self, color: Str, width: F64) {
   @context.stroke_style = color
   @context.line_width = width
   @context.line_cap = :round
   @context.line_join = :round
-  @context.stroke()
 }
