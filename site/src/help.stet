@@ -35,7 +35,8 @@ pub view Help(on.close) {
       <li>
         <strong>"The plan"</strong>
         " repeats each mark on the side that faces its sun. Brown plots are given. Press a number "
-        "to settle a height, or drag the thumbs to narrow its range."
+        "to settle a height, or drag the thumbs to narrow its range. A mark gets a tick once your "
+        "plan meets it, and turns red if your plan breaks it."
       </li>
       <li>
         <strong>"The tags"</strong>
@@ -47,6 +48,24 @@ pub view Help(on.close) {
         <strong>"The model"</strong>
         " builds each tower as high as you're sure of. Slide the sun to a sketch, and pins show "
         "its marks. A roof stays gray while your ranges leave its light undecided."
+      </li>
+      <li>
+        <strong>"Undo and Redo"</strong>
+        " stay with their town, even after a reload, in the 20 towns that you moved in last. “Start "
+        "over” is one move. They're emptied if another tab changes the plan."
+      </li>
+      <li>
+        <strong>"Hint"</strong>
+        " shows which mark to look at, and “Tell me more” gives the step and its reason. If a range "
+        "has lost its true height, it says how many moves ago your plan went astray. “Go back” "
+        "undoes them and names the slip, and “Tell me more” points out a plot to erase."
+      </li>
+      <li>
+        <strong>"A win is unaided"</strong>
+        " if you never pressed Hint in that town before it. Each press counts, even if you undo or "
+        "start over, but its later stages are free, and so are Undo, ticks and red marks. The first "
+        "win fixes a town's record, and each size's button counts its unaided wins. A town that you "
+        "began before hints were counted has no record."
       </li>
     </ul>
     <details>
