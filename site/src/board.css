@@ -1,5 +1,4 @@
 .board {
-  container-type: inline-size;
   grid-area: board;
   display: grid;
   grid-template-columns: 1rem repeat(var(--side), minmax(0, 1fr));
@@ -28,8 +27,9 @@
   transition: background-color 0.2s;
 }
 
-/* A narrow city has no room for a tag between two marks, so the tag gets a strip below them. */
-@container (width < 20rem) {
+/* At these widths a city's plan is under 20rem across, and a tag has no room between two marks, so
+   it gets a strip below them. A container query would make each move's layout five times slower. */
+@media (width < 22.5rem), (34rem <= width < 38rem), (62rem <= width < 72rem) {
   .city .cell { --foot: 0.8rem; }
 }
 
