@@ -49,10 +49,13 @@ pub live margins = @selected_mark.map(it => it.margins(@evidence.side(), @eviden
 
 // What's proved of a hint holds only for the plan that it was worked out from.
 tested claim @hint is none or @hint == @current.hint()
+tested claim @slip is none or (@hint is none and @current.first_mistake() is none)
 tested claim @selected.is_within(@current.side())
 tested claim @awaited is none or not @evidence.is_given(@selected)
 
-fn resume(id: TownId) -> History { saving.history_of(id, Game.resumed(generate(id), saving.progress.ranges_of(id))) }
+fn resume(id: TownId) -> History {
+  saving.history_of(id, Game.resumed(generate(id), saving.progress.ranges_of(id)))
+}
 
 pub fn open(id: TownId) {
   if id == @town { return }

@@ -50,8 +50,13 @@ pub fn Journal.leads_to(self, ranges: [Range]) -> Bool { @plans_through(ranges) 
 
 // Returns none unless the moves suit the game's puzzle, and lead to its plan.
 fn Journal.history_of(self, game: Game) -> History? {
+  claim if result is some(history) { history.current().ranges() == game.ranges() }
+
+  plans = try @plans_through(game.ranges())
   var games = List<Game>()
-  for ranges in try @plans_through(game.ranges()) {
+  for index, ranges in plans {
+    invariant games.size == index and (index <= @at or games[@at].ranges() == plans[@at])
+
     earlier = Game.resumed(game.puzzle, ranges)
     if earlier.ranges() != ranges { return none }
     games.push(earlier)

@@ -14,6 +14,10 @@ fn Aid.plus(self, more: Size) -> Aid {
   if self is :hints(count) { :hints(count + more) } else { :uncounted }
 }
 
+spec fn is_no_less(after: Aid, before: Aid) -> Bool {
+  if after is :hints(count) { before is :hints(least) and count >= least }
+}
+
 // `aid` is none in an older save.
 pub data Visit { town: TownId, ranges: List<Range>, was_won: Bool, aid: Aid? = none }
 Visit is Json
@@ -135,6 +139,18 @@ pub fn Draft.new(
   // If no other tab has moved, the whole plan is saved.
   claim result.town == town and result.merged_with(saved.ranges_of(town)) == game.ranges()
 
+  // Until the first win, a press of Hint adds one to the count, and nothing else changes it.
+  spec so_far = waiting?.aid_with(saved) else saved.aid_so_far(town, game.puzzle)
+  spec is_counted = is_hint and not saved.has_won(town) and waiting?.was_won != true
+  claim if waiting is none or waiting?.town == town {
+    result.aid_with(saved) == so_far.plus(if is_counted { 1 } else { 0 })
+  }
+
+  // However many drafts follow a hint, none of them forgets it.
+  claim if is_counted or (waiting is some(earlier) and earlier.aid != :hints(0)) {
+    result.aid != :hints(0)
+  }
+
   was_won = saved.has_won(town) or (waiting?.was_won else false)
   added = if is_hint and not was_won { 1 } else { 0 }
   known = saved.ranges_of(town)
@@ -150,6 +166,11 @@ pub fn Draft.new(
 }
 
 fn Draft.aid_with(self, saved: Progress) -> Aid {
+  // The hints that waited are added to those that other tabs have saved.
+  claim if @aid is :hints(ours) and saved.aid_of(@town) is some(:hints(theirs)) {
+    result is :hints(count) and count >= theirs + @new_hints and count >= ours
+  }
+
   match (saved.aid_of(@town), @aid) {
     (some(:hints(theirs)), :hints(ours)) => :hints(max(theirs + @new_hints, ours))
     (none, _) if not @is_overtaken(saved.ranges_of(@town)) => @aid
@@ -195,8 +216,43 @@ pub fn Progress.with_drafts(self, drafts: [Draft]) -> Progress {
     }
   }
 
+  // A first win fixes the record, and a town with no draft keeps its count.
+  claim every town: TownId {
+    if @has_won(town) or not drafts.any(it => it.town == town) {
+      result.aid_of(town) == @aid_of(town)
+    }
+  }
+
+  // No count is lowered, and a town that has lost its count never gets one back.
+  claim every town: TownId {
+    if @aid_of(town) is some(before) {
+      result.aid_of(town) is some(after) and is_no_less(after, before)
+    }
+  }
+
+  // A hint that had to wait still keeps its town from being called unaided.
+  claim every draft in drafts {
+    if drafts.count(it => it.town == draft.town) == 1 and not @has_won(draft.town) {
+      result.aid_of(draft.town) == draft.aid_with(self)
+        and (draft.aid == :hints(0) or result.aid_of(draft.town) != :hints(0))
+    }
+  }
+
   var merged = self
-  for draft in drafts {
+  for index, draft in drafts {
+    invariant every town: TownId {
+      drafts[..index].any(it => it.town == town)
+        or (merged.aid_of(town) == @aid_of(town)
+          and merged.ranges_of(town) == @ranges_of(town)
+          and merged.has_won(town) == @has_won(town))
+    }
+
+    invariant every done in drafts[..index] {
+      if drafts.count(it => it.town == done.town) == 1 and not @has_won(done.town) {
+        merged.aid_of(done.town) == done.aid_with(self)
+      }
+    }
+
     ranges = draft.merged_with(merged.ranges_of(draft.town))
     merged.record(draft.town, ranges, draft.was_won, aid: draft.aid_with(merged))
   }
