@@ -1,5 +1,5 @@
 import test_tabs { BrowserTab, css, open_tab, role }
-import ./playing { build, fresh_hamlet, heights, open_town }
+import ./playing { build, fresh_hamlet, heights, make_a_move, open_town }
 
 with test_tabs
 
@@ -40,8 +40,6 @@ test "dragging a thumb past several heights is one change" {
   expect heights(tab) == fresh_hamlet
 }
 
-const first_open_plot = css(".untouched:not(.untouched ~ *)")
-
 fn has_no_moves(tab: BrowserTab) -> Bool { tab.is_disabled("Undo") and tab.is_disabled("Redo") }
 
 test "Undo and Redo outlast a reload, and moves in 19 other towns" {
@@ -52,8 +50,7 @@ test "Undo and Redo outlast a reload, and moves in 19 other towns" {
   for number in 2..=30 {
     tab.click("Next number")
     if number > 20 { continue }
-    tab.click(first_open_plot)
-    tab.press("1")
+    make_a_move(tab)
     expect tab.is_enabled("Undo")
   }
 

@@ -20,6 +20,10 @@ pub fn open_town(slug: Str) -> BrowserTab {
   tab
 }
 
+pub fn town_shown(tab: BrowserTab) -> Text {
+  "{tab.name_of(css(".levels [aria-pressed=true]"))} {tab.texts(css(".town-number")).join("")}"
+}
+
 pub fn cell(name: Str) -> Text { css(".cell[aria-label^='{name}']") }
 
 pub fn heights(tab: BrowserTab) -> Text { tab.texts(css(".cell .height")).join(" ") }
@@ -30,6 +34,11 @@ pub fn build(tab: BrowserTab, towers: Str) {
     tab.click(cell(tower[..2]))
     tab.click("Exactly {tower[3..]}")
   }
+}
+
+pub fn make_a_move(tab: BrowserTab) {
+  tab.click(css(".untouched:not(.untouched ~ *)"))
+  tab.press("1")
 }
 
 pub fn solve_hamlet(tab: BrowserTab) { build(tab, "A1=4 B1=5 A2=1 C2=4 A3=5 B3=3 C3=2") }

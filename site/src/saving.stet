@@ -5,6 +5,7 @@ import ./rules/game { Game }
 import ./rules/history { History }
 import ./rules/journal { Journal, read_history, with_journal }
 import ./rules/level { TownId }
+import ./rules/places { Move, Place }
 import ./rules/progress { Draft, Progress, read_save }
 
 pub const save_key = "progress"
@@ -22,12 +23,14 @@ fn read_as_is(text: Str) -> Text? { text }
 // `is_damaged` is cleared once the player has been told.
 data Saved { text: Text?, progress: Progress, is_damaged: Bool = false }
 
-// The save as this tab last saw it, and the plans and moves that it hasn't yet managed to add.
+// The save as this tab last saw it, and the plans, places and moves that it hasn't yet managed to
+// add.
 var saved = load()
 var drafts = List<Draft>()
+var new_places = List<Move>()
 var journals = List<(TownId, Journal)>()
 
-pub live progress = @saved.progress.with_drafts(@drafts)
+pub live progress = @saved.progress.with_drafts(@drafts).with_moves(@new_places)
 pub live is_due = @saved.is_damaged or not @drafts.is_empty()
 
 fn stored_text() -> Text? { Storage.get(:unsent, save_key) }
@@ -65,11 +68,15 @@ pub fn save(town: TownId, game: Game, is_hint: Bool = false) {
   if @slot.has_failed { return }
   @saved = Saved { text: stored_text(), progress: @progress }
   @drafts.clear()
+  @new_places.clear()
   save_moves()
 }
 
-// The next save takes these moves with it.
+// The next save takes these moves with it, and makes the town its size's place.
 pub fn note_moves(town: TownId, history: History) {
+  move = Move { place: Place { town, moved_at_ms: Clock.now().ms() }, seen: @progress.places() }
+  @new_places.retain(it => it.place.town.level != town.level)
+  @new_places.push(move)
   @journals.retain(it => it.0 != town)
   @journals.push((town, Journal(history)))
 }

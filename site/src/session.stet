@@ -65,9 +65,10 @@ pub fn open(id: TownId) {
   show_hour(:morning)
 }
 
-// The save's latest town at the open level may be another tab's.
 pub fn open_level(chosen: Level) {
-  if chosen != @town.level { open(saving.progress.latest_at(chosen)) }
+  // The latest move may be one that this tab hasn't yet heard of.
+  follow_other_tab()
+  open(saving.progress.latest_at(chosen))
 }
 
 fn take_up(take other: History) {

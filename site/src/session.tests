@@ -1,14 +1,12 @@
 import json
 import random
 import test_tabs { BrowserTab, TabStorageArea, becomes_true, css, open_blank_tab, open_tab, role }
-import ./playing { build, cell, fresh_hamlet, heights, open_town, solve_hamlet }
+import ./playing {
+  build, cell, fresh_hamlet, heights, make_a_move, open_town, solve_hamlet, town_shown,
+}
 import ./rules/progress { Progress }
 
 with test_tabs
-
-fn town_shown(tab: BrowserTab) -> Text {
-  "{tab.name_of(css(".levels [aria-pressed=true]"))} {tab.texts(css(".town-number")).join("")}"
-}
 
 test "each town keeps its plan through a change of town and a reload" {
   tab = open_tab("/")
@@ -16,7 +14,7 @@ test "each town keeps its plan through a change of town and a reload" {
   tab.click("Village")
   tab.click("Next number")
   expect tab.count(css(".cell")) == 16 and tab.is_disabled("Undo")
-  tab.visit("/")
+  tab.reload()
   expect town_shown(tab) == "Village No. 2" and tab.address() == "/?town=village-2"
   tab.click(cell("D4"))
   tab.click("Hamlet")
@@ -65,14 +63,16 @@ test "a link gives the same city in the browser as in the generator's tests" {
     == "A2 shaded, B3 shaded, B4 sunny, D2 shaded, D6 shaded, E2 sunny, F3 sunny, F6 shaded"
 }
 
-test "a town that a link opened is still there after a look at another level" {
+test "a town that a link opened is still there after a look at another level, once it's moved in" {
+  (is_moved, expected) = each((false, "Hamlet No. 1"), (true, "Hamlet No. 70"))
   tab = open_tab("/?town=hamlet-70")
+  if is_moved { make_a_move(tab) }
   tab.click("Village")
   tab.click("Hamlet")
-  expect town_shown(tab) == "Hamlet No. 70"
+  expect town_shown(tab) == expected
 }
 
-test "a plan that the first version saved still opens, and is saved in the same form" {
+test "a plan that the first version saved still opens, and is saved in the same form, with its place" {
   save = `{"visits":[{"town":{"level":"hamlet","number":1},"ranges":[`
     + `{"low":2,"high":4},{"low":5,"high":5},{"low":1,"high":1},`
     + `{"low":1,"high":2},{"low":5,"high":5},{"low":3,"high":5},`
@@ -83,7 +83,13 @@ test "a plan that the first version saved still opens, and is saved in the same 
   expect heights(tab) == "2–4 5 1 1–2 5 3–5 1–5 3 1–4"
   expect town_shown(tab) == "Hamlet, 1 restored No. 1"
   build(tab, "A1=4")
-  expect tab.stored(:unsent, "progress") == save.replace(`"low":2`, `"low":4`)
+  written = tab.stored(:unsent, "progress") else ""
+  moved_at = json.parse(written).at("places").item(0).at("moved_at_ms").int()
+  expect written
+    == `{"places":[{"town":{"level":"hamlet","number":1},"moved_at_ms":`
+      + "{moved_at}"
+      + "}],"
+      + save[1..].replace(`"low":2`, `"low":4`)
 }
 
 test "every town that the first version saved is carried over once, and its save is left alone" {
@@ -169,6 +175,7 @@ test "a link that names no town opens the latest one, and says so" {
   for address in ["/?town=city-3", "/?town=city-03", "/"] {
     tab.visit(address)
     expect town_shown(tab) == "City No. 3" and tab.count(css(".toast")) == 0
+    make_a_move(tab)
   }
 }
 
@@ -176,12 +183,14 @@ test "however a link is cut or added to, it opens the town that it spells, or sa
   set_time_limit(3m)
   whole = "village-12"
   tab = open_town("hamlet-5")
+  make_a_move(tab)
   cut = List.filled_by(whole.size + 1, size => "{whole[..size]}")
   for slug in cut + [")", "%20", "/", "3", "345", "%FF"].map(it => whole + it) {
     latest = town_shown(tab)
     tab.visit("/?from=ann&town={slug}#top")
     if tab.address() == "/?town={slug}" {
       expect tab.count(css(".toast")) == 0
+      make_a_move(tab)
     } else {
       expect tab.is_visible("That link names no town, so {latest} was opened instead.")
       expect town_shown(tab) == latest
@@ -294,7 +303,7 @@ test "tabs share a town's plan, and leave each other's towns alone" {
   expect heights(three).starts_with("4 1–6")
 }
 
-test "whichever other town was saved last, pressing what's already chosen changes nothing" {
+test "whichever other town was saved last without a move, pressing what's already chosen changes nothing" {
   set_time_limit(3m)
   here = each(Level.hamlet, Level.village, Level.borough, Level.city)
   tab = open_tab("/?town={here.name}-2")

@@ -3,6 +3,7 @@ import json { Json }
 import ./game { Game }
 import ./grid { plots }
 import ./level { Level, TownId }
+import ./places { Move, Place, with_move }
 import ./plan { Range }
 import ./puzzle { Puzzle }
 
@@ -22,9 +23,10 @@ spec fn is_no_less(after: Aid, before: Aid) -> Bool {
 pub data Visit { town: TownId, ranges: List<Range>, was_won: Bool, aid: Aid? = none }
 Visit is Json
 
-// Each town has one visit at most, and the latest comes last.
-pub data Progress { visits: List<Visit> = [] }
-pub Progress is Json
+// Each town has one visit at most, and the one that was saved last comes last. `saved_places` is
+// none in an older save.
+pub data Progress { saved_places: List<Place>? = none, visits: List<Visit> = [] }
+pub Progress is Json { saved_places as "places" }
 
 // What could be read of a save. `progress` is none if that's nothing.
 pub data Reading { progress: Progress?, is_damaged: Bool = false }
@@ -35,21 +37,25 @@ pub fn read_save(text: Str) -> Reading {
   claim result.is_damaged or result.progress == json.try_decode<Progress>(text)
 
   if json.try_decode<Progress>(text) is some(progress) { return Reading { progress } }
-  visits = visits_within(text)
-  Reading { progress: if visits.is_empty() { none } else { Progress { visits } }, is_damaged: true }
+  (found, visits) = (records_within<Place>(text), records_within<Visit>(text))
+  saved_places = if found.is_empty() { none } else { found }
+  Reading {
+    progress: if visits.is_empty() { none } else { Progress { saved_places, visits } },
+    is_damaged: true,
+  }
 }
 
 // A damaged save may not be JSON at all, so this tries what's between each pair of braces.
-fn visits_within(text: Str) -> List<Visit> {
-  var visits = List<Visit>(), starts = List<Size>()
+fn records_within<T: Json>(text: Str) -> List<T> {
+  var records = List<T>(), starts = List<Size>()
   for index, byte in text.bytes {
     if byte == '{' { starts.push(index) }
     if byte == '}' and starts.pop() is some(start) {
-      visits.push(json.try_decode<Visit>(text[start..index + 1]) else continue)
+      records.push(json.try_decode<T>(text[start..index + 1]) else continue)
     }
   }
 
-  visits
+  records
 }
 
 // A town that has been won stays so, even if it's played again.
@@ -63,8 +69,7 @@ pub fn Progress.record(edit self, town: TownId, ranges: [Range], is_won: Bool, a
     other == town or @ranges_of(other) == (old self).ranges_of(other)
   }
 
-  // The page opens at this town next time, and counts its win once.
-  claim @latest() == town and @latest_at(town.level) == town
+  // The town's win is counted once.
   claim @visits.count(it => it.town == town) == 1
   claim every other: TownId {
     @has_won(other) == ((old self).has_won(other) or (other == town and is_won))
@@ -102,10 +107,26 @@ fn Progress.aid_so_far(self, town: TownId, puzzle: Puzzle) -> Aid {
   if is_untouched and not @has_won(town) { :hints(0) } else { :uncounted }
 }
 
-pub fn Progress.latest(self) -> TownId { @visits.last()?.town else @latest_at(:hamlet) }
+// An older save's places are the towns that it opened last.
+pub fn Progress.places(self) -> List<Place> {
+  if @saved_places is some(saved) { return saved }
+  var found = List<Place>()
+  for visit in @visits {
+    found.retain(it => it.town.level != visit.town.level)
+    found.push(Place { town: visit.town, moved_at_ms: 0 })
+  }
 
-pub fn Progress.latest_at(self, level: Level) -> TownId {
-  @visits.last_where(it => it.town.level == level)?.town else TownId { level, number: 1 }
+  found
+}
+
+pub fn Progress.latest(self) -> TownId { places.latest(@places()) }
+
+pub fn Progress.latest_at(self, level: Level) -> TownId { places.latest_at(@places(), level) }
+
+pub fn Progress.with_moves(take self, moves: [Move]) -> Progress {
+  var moved = @places()
+  for move in moves { moved = with_move(moved, move) }
+  Progress { ..self, saved_places: moved }
 }
 
 pub fn Progress.wins_at(self, level: Level) -> Size {
@@ -238,7 +259,8 @@ pub fn Progress.with_drafts(self, drafts: [Draft]) -> Progress {
     }
   }
 
-  var merged = self
+  // An older save's places are written down first, since they go by the order of its towns.
+  var merged = Progress { ..self, saved_places: @places() }
   for index, draft in drafts {
     invariant every town: TownId {
       drafts[..index].any(it => it.town == town)

@@ -90,3 +90,31 @@ test "a move by an older version of the page leaves a waiting town with no count
   draft = Draft(hamlet, fresh_game(), Progress {})
   expect save_with(theirs, none).with_drafts([draft]).aid_of(hamlet) == :uncounted
 }
+
+fn visit(slug: Str) -> Visit {
+  Visit { town: TownId.from_slug(slug) else panic("no such town"), ranges: [], was_won: false }
+}
+
+test "an older save's places are the towns that it opened last, even after a hint elsewhere" (
+  visits: List<Visit>,
+  asked_in: TownId,
+) {
+  older = Progress { visits }
+  draft = Draft(asked_in, fresh_game(), older, is_hint: true)
+  for save in [older, older.with_drafts([draft])] {
+    expect save.latest() == (visits.last()?.town else hamlet)
+    for level in Level.all {
+      expect save.latest_at(level).number
+        == (visits.last_where(it => it.town.level == level)?.town.number else 1)
+    }
+  }
+}
+
+test "a damaged town costs no place, and damaged places cost no town" {
+  visits = [visit("city-7"), visit("city-8"), visit("village-2")]
+  saved_places = [Place { town: visits[0].town, moved_at_ms: 50 }]
+  text = json.encode(Progress { saved_places, visits })
+  expect read_save(text.replace(`"village"`, "7")).progress
+    == Progress { saved_places, visits: visits[..2] }
+  expect read_save(text.replace("50", "oops")).progress == Progress { visits }
+}

@@ -1,0 +1,165 @@
+// Which town the sizes' buttons open, and which the page opens by itself.
+import json
+import test_tabs { BrowserTab, css, open_blank_tab, wait }
+import ./playing { build, cell, heights, make_a_move, open_town, town_shown }
+import ./rules/level { TownId }
+import ./rules/progress { Progress }
+
+with test_tabs
+
+fn height(tab: BrowserTab, name: Str) -> Text {
+  tab.texts(css(".cell[aria-label^='{name}'] .height")).join("")
+}
+
+fn after_pressing(tab: BrowserTab, size: Str) -> Text {
+  tab.click(size)
+  town_shown(tab)
+}
+
+fn after_visiting(tab: BrowserTab, address: Str) -> Text {
+  tab.visit(address)
+  town_shown(tab)
+}
+
+fn played_in(slug: Str, towers: Str) -> BrowserTab {
+  tab = open_town(slug)
+  build(tab, towers)
+  tab
+}
+
+test "after a look at a friend's link, the size's button goes back to the place" {
+  set_time_limit(2m)
+  tab = played_in("city-7", "C1=5")
+  expect after_visiting(tab, "/?town=city-4821") == "City No. 4821"
+  tab.reload()
+  expect town_shown(tab) == "City No. 4821"
+  expect after_pressing(tab, "City") == "City No. 7" and height(tab, "C1") == "5"
+  expect tab.address() == "/?town=city-7"
+  tab.click("Undo")
+  expect height(tab, "C1") == "1–7"
+}
+
+test "a move in a linked town makes it the place, and the earlier place keeps its plan" {
+  set_time_limit(2m)
+  tab = played_in("city-7", "C1=5")
+  tab.visit("/?town=city-1")
+  build(tab, "B1=5")
+  tab.click("Hamlet")
+  expect after_pressing(tab, "City") == "City No. 1" and height(tab, "B1") == "5"
+  expect after_visiting(tab, "/?town=city-7") == "City No. 7" and height(tab, "C1") == "5"
+}
+
+test "an address that names no town opens the latest place of any size" {
+  set_time_limit(2m)
+  tab = played_in("city-7", "C1=5")
+  tab.visit("/?town=hamlet-2")
+  build(tab, "A1=5")
+  tab.visit("/?town=village-2")
+  expect after_visiting(tab, "/") == "Hamlet No. 2"
+  expect after_visiting(tab, "/?town=city-3.") == "Hamlet No. 2"
+  expect tab.is_visible("That link names no town, so Hamlet No. 2 was opened instead.")
+  expect after_pressing(tab, "Village") == "Village No. 1"
+  expect after_pressing(tab, "City") == "City No. 7"
+}
+
+test "a press that changes no plan isn't a move, and Undo is" {
+  set_time_limit(2m)
+  tab = played_in("hamlet-2", "A1=5")
+  tab.click("Next number")
+  build(tab, "B1=5")
+  tab.click("Previous number")
+  tab.type("Sun", "20")
+  tab.click(cell("C1"))
+  tab.press("4")
+  expect after_pressing(tab, "Hamlet") == "Hamlet No. 3"
+
+  for label in ["Previous number", "Undo", "Village"] { tab.click(label) }
+  expect after_pressing(tab, "Hamlet") == "Hamlet No. 2"
+  tab.click("Redo")
+  expect height(tab, "A1") == "5"
+}
+
+test "Redo, going back, starting over and following a hint are moves, and asking for one isn't" {
+  set_time_limit(3m)
+  (presses, expected) = each(
+    ("Redo", "Hamlet No. 1"),
+    ("Start over", "Hamlet No. 1"),
+    ("Hint,Go back 1 move", "Hamlet No. 1"),
+    ("Hint,Tell me more,Erase A1", "Hamlet No. 1"),
+    ("Hint,Tell me more", "Hamlet No. 2"),
+  )
+
+  tab = played_in("hamlet-1", "A1=2 B1=5")
+  for label in ["Undo", "Next number"] { tab.click(label) }
+  build(tab, "A1=5")
+  tab.click("Previous number")
+  for label in presses.split(',') { tab.click(label) }
+  expect after_visiting(tab, "/") == expected
+}
+
+test "a hint gives no place to a size that has none" {
+  tab = open_town("village-2")
+  tab.click("Hint")
+  expect after_visiting(tab, "/") == "Hamlet No. 1"
+  expect after_pressing(tab, "Village") == "Village No. 1"
+}
+
+test "another tab's move changes the place, but not the town that's open" {
+  set_time_limit(2m)
+  first = played_in("hamlet-2", "A1=5")
+  _ = played_in("hamlet-5", "A1=3")
+  expect town_shown(first) == "Hamlet No. 2" and first.address() == "/?town=hamlet-2"
+  expect after_pressing(first, "Hamlet") == "Hamlet No. 5" and height(first, "A1") == "3"
+}
+
+test "a size's button finds a place that this tab hasn't yet heard of" {
+  tab = played_in("hamlet-2", "A1=5")
+  save = tab.stored(:unsent, "progress") else ""
+  tab.store(:unsent, "progress", save.replace(`2},"moved`, `5},"moved`), is_heard: false)
+  expect after_pressing(tab, "Hamlet") == "Hamlet No. 5"
+}
+
+test "a move that couldn't be saved is the place meanwhile, and once there's room" {
+  set_time_limit(2m)
+  tab = played_in("hamlet-2", "A1=5")
+  tab.set_storage_full(true)
+  tab.click("Next number")
+  build(tab, "B1=5")
+  for label in ["Previous number", "Hint"] { tab.click(label) }
+  expect after_pressing(tab, "Hamlet") == "Hamlet No. 3"
+  tab.set_storage_full(false)
+  tab.click("Village")
+  expect after_visiting(tab, "/") == "Hamlet No. 3" and height(tab, "B1") == "5"
+}
+
+test "a move that waited for room doesn't take the place from another tab's later move" {
+  set_time_limit(3m)
+  (early, late) = (open_town("hamlet-2"), open_town("hamlet-5"))
+  early.set_storage_full(true)
+  build(early, "A1=4 A1=5")
+  wait(1s)
+  early.set_storage_full(each(false, true))
+  build(late, "A1=3")
+  early.set_storage_full(false)
+  for tab in [early, late] { tab.click("Village") }
+  expect after_visiting(early, "/") == "Hamlet No. 5" and height(early, "A1") == "3"
+  expect after_visiting(early, "/?town=hamlet-2") == "Hamlet No. 2" and height(early, "A1") == "5"
+}
+
+test "an older save opens the towns that it opened last, until there's a move" {
+  set_time_limit(2m)
+  var earlier = Progress {}
+  for slug in ["hamlet-4", "village-3", "hamlet-2"] {
+    earlier.record(TownId.from_slug(slug) else panic("no such town"), [], false, aid: :hints(0))
+  }
+
+  tab = open_town("hamlet-4")
+  tab.store(:unsent, "progress", json.encode(earlier), is_heard: false)
+  tab.reload()
+  tab.click("Hint")
+  expect after_visiting(tab, "/") == "Hamlet No. 2"
+  tab.visit("/?town=hamlet-4")
+  make_a_move(tab)
+  expect after_pressing(tab, "Village") == "Village No. 3"
+  expect after_visiting(tab, "/") == "Hamlet No. 4"
+}
