@@ -87,6 +87,7 @@ def survives(site, level):
         with Browser(profile) as browser:
             # Chromium writes a site's first save to disk soon, and holds later ones for a minute.
             browser.open(f"{site}/?town=hamlet-1")
+            browser.follow_hints(1)
             time.sleep(5)
 
             browser.click(f".levels [aria-label={level}]")

@@ -93,7 +93,7 @@ test "however two tabs ask while storage fills and empties, every hint is counte
 
 test "counting a hint doesn't undo a move that this tab hasn't yet heard of" {
   tab = open_town("hamlet-1")
-  save = tab.stored(:unsent, "progress") else ""
+  save = playing.save_after(TownId { level: :hamlet, number: 1 }, 0)
   moved = save.replace(`[{"low":1,"high":5}`, `[{"low":4,"high":4}`)
   tab.store(:unsent, "progress", moved, is_heard: false)
   tab.click("Hint")

@@ -1,7 +1,7 @@
 // Which town the sizes' buttons open, and which the page opens by itself.
 import json
-import test_tabs { BrowserTab, css, open_blank_tab, wait }
-import ./playing { build, cell, heights, make_a_move, open_town, town_shown }
+import test_tabs { BrowserTab, TabStorageArea, css, wait }
+import ./playing { build, cell, make_a_move, open_town, town_shown }
 import ./rules/level { TownId }
 import ./rules/progress { Progress }
 
@@ -162,4 +162,55 @@ test "an older save opens the towns that it opened last, until there's a move" {
   make_a_move(tab)
   expect after_pressing(tab, "Village") == "Village No. 3"
   expect after_visiting(tab, "/") == "Hamlet No. 4"
+}
+
+fn all_stored(tab: BrowserTab) -> List<(Text, Text?)> {
+  TabStorageArea.all.flat_map(area => tab.stored_keys(area).map(it => (it, tab.stored(area, it))))
+}
+
+test "flipping past 100 cities stores nothing, and keeps the place" {
+  set_time_limit(5m)
+  tab = played_in("city-7", "C1=5")
+  before = all_stored(tab)
+  expect before.map(it => it.0) == ["moves", "progress"]
+  for _ in 0..100 { tab.click("Next number") }
+  expect town_shown(tab) == "City No. 107" and all_stored(tab) == before
+  expect after_pressing(tab, "City") == "City No. 7"
+}
+
+test "looking stores nothing, whether nothing is saved or the town is in an older save" {
+  set_time_limit(2m)
+  tab = open_town("hamlet-1")
+  if each(false, true) {
+    tab.store(:unsent, "progress", playing.save_after(TownId { level: :hamlet, number: 2 }, 3))
+  }
+
+  before = all_stored(tab)
+  for label in ["Next number", "Next number", "Village", "Hamlet"] { tab.click(label) }
+  tab.visit("/?town=village-9")
+  expect all_stored(tab) == before
+}
+
+test "towns that were looked at while a move waited for room aren't saved with it" {
+  set_time_limit(2m)
+  tab = open_town("hamlet-2")
+  tab.set_storage_full(true)
+  build(tab, "A1=5")
+  for _ in 0..3 { tab.click("Next number") }
+  tab.set_storage_full(false)
+  tab.click("Next number")
+  saved = json.decode<Progress>(tab.stored(:unsent, "progress") else "")
+  expect saved.visits.map(it => it.town.slug()) == ["hamlet-2"]
+}
+
+test "a win that two tabs' moves make between them is counted when the town is seen" {
+  set_time_limit(3m)
+  (early, late) = (played_in("hamlet-1", "A1=4 B1=5 A2=1 C2=4 A3=5"), open_town("hamlet-1"))
+  early.set_storage_full(true)
+  build(early, "B3=3")
+  early.click("Village")
+  early.set_storage_full(false)
+  build(late, "C3=2")
+  expect late.is_visible("The town stands again")
+  expect after_visiting(early, "/") == "Hamlet, 1 restored, 1 unaided No. 1"
 }

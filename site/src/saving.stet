@@ -31,7 +31,6 @@ var new_places = List<Move>()
 var journals = List<(TownId, Journal)>()
 
 pub live progress = @saved.progress.with_drafts(@drafts).with_moves(@new_places)
-pub live is_due = @saved.is_damaged or not @drafts.is_empty()
 
 fn stored_text() -> Text? { Storage.get(:unsent, save_key) }
 
@@ -54,14 +53,30 @@ pub fn read_again() {
 
 pub fn save(town: TownId, game: Game, is_hint: Bool = false) {
   read_again()
-  if replace(edit @saved.is_damaged, false) {
-    toasts.show("Some saved progress couldn't be read.", kind: :warning, duration: 0s)
-  }
-
   waiting = copy @drafts.first_where(it => it.town == town)
   draft = Draft(town, game, @saved.progress, waiting: waiting, is_hint: is_hint)
   @drafts.retain(it => it.town != town)
   @drafts.push(draft)
+  write()
+}
+
+// Saves what has waited for room, and mends damage. It adds no town that's only being looked at.
+pub fn catch_up(town: TownId, game: Game) {
+  // Two tabs' moves can make a win between them, which neither has saved.
+  is_new_win = game.is_won() and not @progress.has_won(town)
+  if is_new_win or @drafts.any(it => it.town == town) {
+    save(town, game)
+  } else if @saved.is_damaged or @slot.has_failed or not @drafts.is_empty() {
+    write()
+  } else {
+    save_moves()
+  }
+}
+
+fn write() {
+  if replace(edit @saved.is_damaged, false) {
+    toasts.show("Some saved progress couldn't be read.", kind: :warning, duration: 0s)
+  }
 
   // This also sets aside a save that's damaged, and tells the player if it fails.
   @slot.set(@progress)
@@ -82,7 +97,7 @@ pub fn note_moves(town: TownId, history: History) {
 }
 
 // Moves wait for their plans, since those that are stored still lead to the plans that are.
-pub fn save_moves() {
+fn save_moves() {
   if @journals.is_empty() or not @drafts.is_empty() { return }
   @moves_slot.set(newest_shelf())
   if not @moves_slot.has_failed { @journals.clear() }

@@ -77,3 +77,15 @@ test "damage that comes during play is reported once, even if storage is full" {
   expect heights(tab).starts_with("2–4 5 1 1 5 4 ") and tab.is_visible("Hamlet, 1 restored")
   expect not tab.is_visible(damage_notice) and tab.stored(:unsent, "progress.unread") == save
 }
+
+test "damage that there was no room to mend is mended at the next change of town" {
+  tab = open_with(save_of([won_hamlet]))
+  tab.store(:unsent, "progress", save_of([won_hamlet, damaged_village]), is_heard: false)
+  tab.set_storage_full(true)
+  tab.reload()
+  expect tab.is_visible(damage_notice)
+  tab.set_storage_full(false)
+  tab.click("Village")
+  tab.reload()
+  expect tab.is_visible("Hamlet, 1 restored") and not tab.is_visible(damage_notice)
+}

@@ -84,7 +84,7 @@ task remember_town {
   restart on @town
 
   router.replace("?town={@town.slug()}")
-  save()
+  follow_other_tab()
 }
 
 task report_bad_link {
@@ -104,7 +104,7 @@ fn follow_other_tab() {
   if theirs.plan != @current.plan { take_up(History(theirs)) }
 
   // There may be room again for what this tab couldn't save, or damage to mend.
-  if saving.is_due { save() } else { saving.save_moves() }
+  saving.catch_up(@town, @current)
 }
 
 pub fn select(plot: Plot) {
@@ -173,10 +173,8 @@ fn after_change() {
   @slip = none
   end_wait()
   saving.note_moves(@town, @history)
-  save()
+  saving.save(@town, @current)
 }
-
-fn save() { saving.save(@town, @current) }
 
 pub fn ask_for_hint() {
   // Saving the count mustn't undo a move that this tab hasn't yet heard of.

@@ -246,8 +246,9 @@ test "however two tabs play while storage fills and empties, every move is saved
     }
   }
 
-  // Opening a third tab is the first save that's sure to work.
+  // Each tab tries again as it changes town.
   tabs[0].set_storage_full(false)
+  for tab in tabs { tab.click("Borough") }
   witness = open_town("hamlet-1")
   for index, level in levels {
     witness.click(level)
