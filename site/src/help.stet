@@ -50,6 +50,11 @@ pub view Help(on.close) {
         "its marks. A roof stays gray while your ranges leave its light undecided."
       </li>
       <li>
+        <strong>"A size's button"</strong>
+        " takes you back to your place, which is the town of that size that you moved in last. Just "
+        "looking at another town, or asking for a hint there, doesn't change it."
+      </li>
+      <li>
         <strong>"Undo and Redo"</strong>
         " stay with their town, even after a reload, in the 20 towns that you moved in last. “Start "
         "over” is one move. They're emptied if another tab changes the plan."

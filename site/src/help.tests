@@ -23,11 +23,12 @@ test "the help explains the plan's tags, and the signs' keys" with test_tabs {
   }
 }
 
-test "the help explains ticks, kept moves, hints and unaided wins" with test_tabs {
+test "the help explains ticks, places, kept moves, hints and unaided wins" with test_tabs {
   tab = open_tab("/")
   tab.click("How to play")
   for words in [
     "A mark gets a tick once your plan meets it",
+    "A size's button takes you back to your place",
     "Undo and Redo stay with their town, even after a reload",
     "“Go back” undoes them and names the slip",
     "A win is unaided if you never pressed Hint in that town before it.",
