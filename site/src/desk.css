@@ -18,5 +18,5 @@ h2 { color: var(--paper); font: 600 1.25rem var(--font-heading); }
 
 @media (width < 34rem) {
   .desk { padding-inline: 10px; }
-  .worktop { grid-template: "board" "editor" "inspector" / minmax(0, 1fr); }
+  .worktop { grid-template: "board" "editor" / minmax(0, 1fr); }
 }

@@ -1,13 +1,26 @@
 // The player's half of the page.
 import icons { Icon }
+import viewport
 import ./board { Board }
 import ./editor { Editor }
 import ./guide { Guide }
 import ./inspector { Inspector }
 import ./session
 
+// This is the width at which desk.css goes to one column.
+const narrow = "(width < 34rem)"
+
 pub view Desk() {
   live side = session.current.side()
+
+  // The side view is moved, and not just restyled, so that Tab and a screen reader follow it.
+  var is_narrow = Window.matches_media(narrow)
+
+  task follow_window {
+    restart on viewport.width
+
+    @is_narrow = Window.matches_media(narrow)
+  }
 
   <section class="desk" aria-label="Your plan">
     <div class="row">
@@ -17,8 +30,13 @@ pub view Desk() {
       </span>
       <Tools/>
     </div>
-    <div class="worktop"><Board/><Inspector/><Editor/></div>
+    <div class="worktop">
+      <Board/>
+      if not @is_narrow { <Inspector/> }
+      <Editor/>
+    </div>
     <Guide/>
+    if @is_narrow { <Inspector/> }
   </section>
 }
 
