@@ -29,6 +29,19 @@ strong { font: italic 600 1.1rem var(--font-heading); }
 .failing { color: #a81d14; font-weight: 700; }
 .complete { color: #1f5e39; font-weight: 700; }
 
+.sheet { position: relative; }
+
+.labels {
+  position: absolute;
+  inset: 0;
+  width: 100%;
+  height: 100%;
+  fill: var(--sepia);
+  font: 600 13px var(--font-sans);
+  text-anchor: middle;
+  dominant-baseline: central;
+}
+
 .caption {
   font: italic 0.88rem / 1.2 var(--font-heading);
   text-align: center;
@@ -37,6 +50,11 @@ strong { font: italic 600 1.1rem var(--font-heading); }
 
 @container (width < 32.75rem) {
   .heading { flex-direction: column; align-items: center; }
+}
+
+/* The labels shrink with the sketch, and would be under 9 pixels high. */
+@container (width < 492px) {
+  .labels { display: none; }
 }
 
 @media (width < 34rem) {

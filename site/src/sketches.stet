@@ -2,6 +2,7 @@
 import ./drawing { Drawing }
 import ./paint/sketch { Sketch }
 import ./rules/clue { Hour }
+import ./rules/grid { Side }
 import ./session
 import ./wording
 
@@ -30,16 +31,28 @@ view Card(hour: Hour) {
         if @broken > 0 { "{@broken} broken" } else { "{@met} of {@clues.size} met" }
       </span>
     </span>
-    <Drawing
-      picture={:sketch(Sketch {
-        sun: @sun,
-        clues: @clues,
-        plan: @plan,
-        selected: session.selected,
-      })}
-      aria-label={@clues.map(it => "{it.roof.name()} {it.light.name}").sorted().join(", ")}
-    />
+    <span class="sheet">
+      <Drawing
+        picture={:sketch(Sketch {
+          sun: @sun,
+          clues: @clues,
+          plan: @plan,
+          selected: session.selected,
+        })}
+        aria-label={@clues.map(it => "{it.roof.name()} {it.light.name}").sorted().join(", ")}
+      />
+      <Labels side={@plan.side}/>
+    </span>
     <span class="caption">"Sun in the {wording.direction(@sun)}"</span>
     <span class="caption">{wording.slope(@sun)}</span>
   </button>
+}
+
+// These lie over the canvas, so that the styles can leave them out where they'd be too small.
+view Labels(side: Side) {
+  <svg class="labels" viewBox="0 0 {sketch.size.0} {sketch.size.1}" aria-hidden="true">
+    for index, (label, at) in sketch.labels(side) key index {
+      <text x={at.x} y={at.y}>{label}</text>
+    }
+  </svg>
 }

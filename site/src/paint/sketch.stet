@@ -1,15 +1,15 @@
 // One of the townspeople's sketches, in ink and wash.
 import math { tau }
 import ../rules/clue { Clue, Verdict }
-import ../rules/grid { Plot, Side }
+import ../rules/grid { Plot, Side, column_name }
 import ../rules/plan { Plan }
 import ../rules/sun { Sun, unit }
 import ./pen { Pen, Point, point, rectangle, scatter }
 
-pub const size = (200.0, 166.0)
+pub const size = (200.0, 176.0)
 
 const town_width = 132.0
-const town_corner = Point { x: 34.0, y: 28.0 }
+const town_corner = Point { x: 34.0, y: 38.0 }
 const ink = "#5b4226"
 
 pub data Sketch { sun: Sun, clues: List<Clue>, plan: Plan, selected: Plot }
@@ -36,6 +36,18 @@ pub fn paint(pen: Pen, sketch: Sketch) {
   }
 
   paint_sun(pen, sketch.sun)
+}
+
+// The columns' letters and the rows' numbers, which go between the streets and the sun.
+pub fn labels(side: Side) -> List<(Text, Point)> {
+  var found = List<(Text, Point)>()
+  for line in 0..side {
+    along = (F64(line) + 0.5) * town_width / F64(side)
+    found.push((column_name(line), town_corner.moved(along, -8.0)))
+    found.push(("{line + 1}", town_corner.moved(-7.0, along)))
+  }
+
+  found
 }
 
 fn corner_of(plot: Plot, side: Side) -> Point {
@@ -92,13 +104,18 @@ fn stamp(pen: Pen, at: Point, verdict: Verdict) {
 
 fn paint_sun(pen: Pen, sun: Sun) {
   middle = town_corner.moved(town_width / 2.0, town_width / 2.0)
-  reach = (town_width / 2.0 + 15.0) / F64(unit)
-  center =
-    point(middle.x + F64(sun.across) * reach, min(middle.y + F64(sun.down) * reach, size.1 - 12.0))
+  (across, down) = (F64(sun.across) / F64(unit), F64(sun.down) / F64(unit))
+
+  // The sun keeps to the edge of the sheet, clear of the labels.
+  center = point(
+    middle.x + across * (middle.x - 11.0),
+    min(middle.y + down * (middle.y - 11.0), size.1 - 12.0),
+  )
+
   pen.disc(center, 5.5, "#ffc040", rim: ink)
   for ray in 0..10 {
     angle = tau * F64(ray) / 10.0
     (x, y) = (angle.cos(), angle.sin())
-    pen.line([center.moved(8.0 * x, 8.0 * y), center.moved(11.0 * x, 11.0 * y)], ink)
+    pen.line([center.moved(7.5 * x, 7.5 * y), center.moved(10.0 * x, 10.0 * y)], ink)
   }
 }
