@@ -11,6 +11,11 @@ pub fn latest(places: [Place]) -> TownId { places.last()?.town else latest_at(pl
 
 pub fn latest_at(places: [Place], level: Level) -> TownId {
   claim result.level == level
+  claim if places.any(it => it.town.level == level) {
+    places.any(it => it.town == result)
+  } else {
+    result.number == 1
+  }
 
   places.last_where(it => it.town.level == level)?.town else TownId { level, number: 1 }
 }
@@ -24,6 +29,30 @@ fn Move.is_before(self, other: Place) -> Bool {
 }
 
 pub fn with_move(places: [Place], move: Move) -> List<Place> {
+  // Unless another tab has moved since, the page and the size's button now open this town.
+  spec town = move.place.town
+  claim if places.all(it => move.seen.has(it) or it.moved_at_ms < move.place.moved_at_ms) {
+    latest(result) == town and latest_at(result, town.level) == town
+  }
+
+  // No other size loses its place.
+  claim every other: Level {
+    other == town.level or latest_at(result, other) == latest_at(places, other)
+  }
+
+  // However long a move has waited, it never takes the place from a later one.
+  claim every it in places {
+    if not move.seen.has(it) and it.moved_at_ms > move.place.moved_at_ms {
+      latest(result) == latest(places)
+        and latest_at(result, it.town.level) == latest_at(places, it.town.level)
+    }
+  }
+
+  // Places never pile up.
+  claim every size: Level {
+    result.count(it => it.town.level == size) <= max(places.count(it => it.town.level == size), 1)
+  }
+
   level = move.place.town.level
   split = places.find_where(it => move.is_before(it)) else places.size
   (earlier, later) = (places[..split], places[split..])

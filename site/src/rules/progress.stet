@@ -124,6 +124,16 @@ pub fn Progress.latest(self) -> TownId { places.latest(@places()) }
 pub fn Progress.latest_at(self, level: Level) -> TownId { places.latest_at(@places(), level) }
 
 pub fn Progress.with_moves(take self, moves: [Move]) -> Progress {
+  // Without a move no place changes, and a move changes only its own size's.
+  claim if moves.is_empty() { result.places() == (old self).places() }
+  claim if moves.size == 1 { result.places() == with_move((old self).places(), moves[0]) }
+  claim every level: Level {
+    moves.any(it => it.place.town.level == level)
+      or result.latest_at(level) == (old self).latest_at(level)
+  }
+
+  claim identical(result.visits, old @visits)
+
   var moved = @places()
   for move in moves { moved = with_move(moved, move) }
   Progress { ..self, saved_places: moved }
@@ -220,6 +230,12 @@ fn Draft.merged_with(self, saved: [Range]) -> List<Range> {
 }
 
 pub fn Progress.with_drafts(self, drafts: [Draft]) -> Progress {
+  // Saving a plan or a hint changes no place, and adds no town that has neither to save.
+  claim result.places() == @places()
+  claim every visit in result.visits {
+    @visits.has(visit) or drafts.any(it => it.town == visit.town)
+  }
+
   // However long the drafts have waited, they cost no other town its plan.
   claim every town: TownId {
     drafts.any(it => it.town == town) or result.ranges_of(town) == @ranges_of(town)
