@@ -1,5 +1,6 @@
 // Which town the sizes' buttons open, and which the page opens by itself.
 import json
+import random
 import test_tabs { BrowserTab, TabStorageArea, css, wait }
 import ./playing { build, cell, make_a_move, open_town, town_shown }
 import ./rules/level { TownId }
@@ -213,4 +214,40 @@ test "a win that two tabs' moves make between them is counted when the town is s
   build(late, "C3=2")
   expect late.is_visible("The town stands again")
   expect after_visiting(early, "/") == "Hamlet, 1 restored, 1 unaided No. 1"
+}
+
+test "however two tabs look, ask and move, the places are the towns that were moved in last" {
+  set_time_limit(3m)
+  (sizes, tabs) = (["Hamlet", "Village"], [open_town("hamlet-1"), open_town("hamlet-1")])
+  var rng = random.new(each(0..3)), shown = [(0, 1), (0, 1)], numbers = [1, 1], latest = 0
+  for _ in 0..16 {
+    player = rng.below(2)
+    (size, number) = shown[player]
+    match rng.below(4) {
+      0 => {
+        tabs[player].click("Next number")
+        shown[player] = (size, number + 1)
+      }
+      1 => {
+        chosen = rng.below(2)
+        tabs[player].click(sizes[chosen])
+        shown[player] = (chosen, numbers[chosen])
+      }
+      2 => if tabs[player].is_visible("Hint") { tabs[player].click("Hint") }
+      else => {
+        make_a_move(tabs[player])
+        numbers[size] = number
+        latest = size
+      }
+    }
+
+    for index, tab in tabs {
+      expect town_shown(tab) == "{sizes[shown[index].0]} No. {shown[index].1}"
+    }
+  }
+
+  expect after_visiting(tabs[0], "/") == "{sizes[latest]} No. {numbers[latest]}"
+  for index, name in sizes {
+    expect after_pressing(tabs[0], name) == "{name} No. {numbers[index]}"
+  }
 }
