@@ -11,8 +11,13 @@ import ./puzzle { Puzzle }
 // stays uncounted.
 pub type Aid = hints(Size) | uncounted
 
+// Only a save that was edited by hand can have a count that's too large to add to.
 fn Aid.plus(self, more: Size) -> Aid {
-  if self is :hints(count) { :hints(count + more) } else { :uncounted }
+  if self is :hints(count) and Size.of(count + more) is some(sum) {
+    :hints(sum)
+  } else {
+    :uncounted
+  }
 }
 
 spec fn is_no_less(after: Aid, before: Aid) -> Bool {
@@ -199,11 +204,12 @@ pub fn Draft.new(
 fn Draft.aid_with(self, saved: Progress) -> Aid {
   // The hints that waited are added to those that other tabs have saved.
   claim if @aid is :hints(ours) and saved.aid_of(@town) is some(:hints(theirs)) {
-    result is :hints(count) and count >= theirs + @new_hints and count >= ours
+    theirs + @new_hints > 1 << 56
+      or (result is :hints(count) and count >= theirs + @new_hints and count >= ours)
   }
 
   match (saved.aid_of(@town), @aid) {
-    (some(:hints(theirs)), :hints(ours)) => :hints(max(theirs + @new_hints, ours))
+    (some(:hints(theirs)), :hints(ours)) => Aid.hints(theirs).plus(max(@new_hints, ours - theirs))
     (none, _) if not @is_overtaken(saved.ranges_of(@town)) => @aid
     // This includes a move that an older version of the page has saved since.
     else => :uncounted

@@ -78,6 +78,12 @@ test "a hint that waited is added to those that were saved meanwhile, unless the
   expect save_with(won_game(), :hints(4)).with_drafts([draft]).aid_of(hamlet) == :hints(4)
 }
 
+test "a count that's too large to add to is given up, whichever tab saved it" {
+  full = save_with(fresh_game(), :hints(1 << 56))
+  draft = Draft(hamlet, fresh_game(), each(full, Progress {}), is_hint: true)
+  expect full.with_drafts([draft]).aid_of(hamlet) == :uncounted
+}
+
 test "a win that waited isn't called unaided because the save was cleared to make room" {
   (aid, expected) = each<(Aid?, Aid)>((:hints(2), :hints(2)), (none, :uncounted))
   draft = Draft(hamlet, fresh_game(), save_with(won_game(), aid))
