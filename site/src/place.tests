@@ -1,16 +1,12 @@
 // Which town the sizes' buttons open, and which the page opens by itself.
 import json
 import random
-import test_tabs { BrowserTab, TabStorageArea, css, wait }
-import ./playing { build, cell, make_a_move, open_town, town_shown }
+import test_tabs { BrowserTab, wait }
+import ./playing { all_stored, build, cell, height, make_a_move, open_town, town_shown }
 import ./rules/level { TownId }
 import ./rules/progress { Progress }
 
 with test_tabs
-
-fn height(tab: BrowserTab, name: Str) -> Text {
-  tab.texts(css(".cell[aria-label^='{name}'] .height")).join("")
-}
 
 fn after_pressing(tab: BrowserTab, size: Str) -> Text {
   tab.click(size)
@@ -163,10 +159,6 @@ test "an older save opens the towns that it opened last, until there's a move" {
   make_a_move(tab)
   expect after_pressing(tab, "Village") == "Village No. 3"
   expect after_visiting(tab, "/") == "Hamlet No. 4"
-}
-
-fn all_stored(tab: BrowserTab) -> List<(Text, Text?)> {
-  TabStorageArea.all.flat_map(area => tab.stored_keys(area).map(it => (it, tab.stored(area, it))))
 }
 
 test "flipping past 100 cities stores nothing, and keeps the place" {

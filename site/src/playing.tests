@@ -5,7 +5,7 @@
 //    2  1 (5) 4       evening: A1 shaded, B3 sunny
 //    3  5  3  2       The heights in parentheses are given.
 import json
-import test_tabs { BrowserTab, css, open_tab }
+import test_tabs { BrowserTab, TabStorageArea, css, open_tab }
 import ./rules/game { Game }
 import ./rules/generator { generate }
 import ./rules/level { TownId }
@@ -27,6 +27,14 @@ pub fn town_shown(tab: BrowserTab) -> Text {
 pub fn cell(name: Str) -> Text { css(".cell[aria-label^='{name}']") }
 
 pub fn heights(tab: BrowserTab) -> Text { tab.texts(css(".cell .height")).join(" ") }
+
+pub fn height(tab: BrowserTab, name: Str) -> Text {
+  tab.texts(css(".cell[aria-label^='{name}'] .height")).join("")
+}
+
+pub fn all_stored(tab: BrowserTab) -> List<(Text, Text?)> {
+  TabStorageArea.all.flat_map(area => tab.stored_keys(area).map(it => (it, tab.stored(area, it))))
+}
 
 // Settles some towers, as in "A1=4 B1=5".
 pub fn build(tab: BrowserTab, towers: Str) {

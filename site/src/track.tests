@@ -1,0 +1,55 @@
+// What a finger does to the sliders, and that it does nothing else while it scrolls the page.
+import test_tabs { BrowserTab, css }
+import ./playing { build, cell, height, open_town, town_shown }
+
+with test_tabs
+
+const line = css(".thumbs")
+
+fn bring_to_middle(tab: BrowserTab, target: Str) {
+  tab.hover(target)
+  tab.scroll_by(target, 0.0, tab.bounding_box(target).y - 350.0)
+}
+
+fn on_a_phone(slug: Str) -> BrowserTab {
+  tab = open_town(slug)
+  tab.resize(390, 700)
+  tab
+}
+
+fn thumbs(tab: BrowserTab) -> Text { "{tab.value("At least")} to {tab.value("At most")}" }
+
+// Slides a finger from some share of the way along the target, and expects the page to follow it.
+fn swipe(tab: BrowserTab, target: Str, share: F64, across: F64, down: F64) {
+  bring_to_middle(tab, target)
+  box = tab.bounding_box(target)
+  (x, y) = (share * box.width, box.height / 2.0)
+  tab.finger_down(target, x, y)
+  tab.finger_move(target, x + across, y + down)
+  tab.finger_up()
+  expect (tab.bounding_box(target).y - box.y) * down > 0.0
+}
+
+test "a scroll that begins on the thumbs' line doesn't take the player's place" {
+  set_time_limit(2m)
+  tab = on_a_phone("city-7")
+  build(tab, "C1=5")
+  tab.visit("/?town=city-4821")
+  saved = tab.stored(:unsent, "progress")
+  swipe(tab, line, 0.5, 0.0, 150.0)
+  expect height(tab, "B2") == "1–7" and thumbs(tab) == "1 to 7"
+  expect tab.stored(:unsent, "progress") == saved
+  tab.click("City")
+  expect town_shown(tab) == "City No. 7"
+}
+
+test "a scroll that begins on the thumbs' line leaves a settled height, and Redo" {
+  set_time_limit(2m)
+  tab = on_a_phone("city-7")
+  build(tab, "C1=5 D1=3")
+  for target in ["Undo", cell("C1")] { tab.click(target) }
+  swipe(tab, line, 0.25, 0.0, -150.0)
+  expect height(tab, "C1") == "5" and thumbs(tab) == "5 to 5"
+  tab.click("Redo")
+  expect height(tab, "D1") == "3"
+}
