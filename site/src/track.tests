@@ -1,6 +1,7 @@
 // What a finger does to the sliders, and that it does nothing else while it scrolls the page.
+import random
 import test_tabs { BrowserTab, css }
-import ./playing { build, cell, height, open_town, town_shown }
+import ./playing { all_stored, build, cell, height, open_town, town_shown }
 
 with test_tabs
 
@@ -52,4 +53,34 @@ test "a scroll that begins on the thumbs' line leaves a settled height, and Redo
   expect height(tab, "C1") == "5" and thumbs(tab) == "5 to 5"
   tab.click("Redo")
   expect height(tab, "D1") == "3"
+}
+
+test "wherever a scroll begins, and however it slants, it changes nothing that's shown or stored" {
+  set_time_limit(3m)
+  targets = each(
+    ["#model", ".track", "#sketch-noon", ".tools"],
+    [".board", ".editor .row", ".floor:nth-child(4)", ".thumbs"],
+    [".message", "#hint", ".inspector"],
+  )
+
+  tab = on_a_phone("city-7")
+  build(tab, "C1=5 D1=3")
+  for target in ["Undo", cell("C1")] { tab.click(target) }
+  (shown, stored) = (tab.screen(), all_stored(tab))
+  var rng = random.new(1)
+  for target in targets {
+    for third in [0.0, 1.0, 2.0] {
+      share = (third + 0.1 + 0.8 * rng.float()) / 3.0
+      down = if target is "#model" | ".track" { -120.0 } else { 120.0 }
+      swipe(
+        tab,
+        css(target),
+        share,
+        (if share < 0.5 { 20.0 } else { -20.0 }) * F64(rng.below(5)),
+        down,
+      )
+      expect tab.screen() == shown and all_stored(tab) == stored
+      expect thumbs(tab) == "5 to 5" and tab.value("Sun") == "6"
+    }
+  }
 }
