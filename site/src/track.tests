@@ -84,3 +84,65 @@ test "wherever a scroll begins, and however it slants, it changes nothing that's
     }
   }
 }
+
+type Pointer = finger | mouse
+
+// The spot on the thumbs' line that's under a height's button, measured within both.
+fn spot(tab: BrowserTab, floors: Int) -> (F64, F64) {
+  (scale, button) = (tab.bounding_box(css(".scale")), tab.bounding_box("Exactly {floors}"))
+  (button.x + button.width / 2.0 - scale.x, scale.height - 12.0)
+}
+
+const lower = -8.0
+const upper = 8.0
+
+// `side` is how far the thumb's middle is from its height.
+fn drag(tab: BrowserTab, pointer: Pointer, side: F64, from: Int, to: Int) {
+  ((start, y), (end, _)) = (spot(tab, from), spot(tab, to))
+  match pointer {
+    :finger => {
+      tab.finger_down(css(".scale"), start + side, y)
+      if to != from { tab.finger_move(css(".scale"), end + side, y) }
+      tab.finger_up()
+    }
+    :mouse => {
+      tab.point_at(css(".scale"), start + side, y)
+      tab.pointer_down()
+      tab.point_at(css(".scale"), end + side, y)
+      tab.pointer_up()
+    }
+  }
+}
+
+fn tap(tab: BrowserTab, pointer: Pointer, floors: Int) { drag(tab, pointer, 0.0, floors, floors) }
+
+fn at_plot(name: Str) -> BrowserTab {
+  tab = on_a_phone("city-7")
+  tab.click(cell(name))
+  bring_to_middle(tab, line)
+  tab
+}
+
+test "a finger drags the lower thumb up to the upper one in one move, and a tap moves the nearer" {
+  set_time_limit(2m)
+  tab = at_plot("C1")
+  drag(tab, :finger, lower, 1, 7)
+  expect height(tab, "C1") == "7"
+  tab.click("Undo")
+  expect height(tab, "C1") == "1–7" and tab.is_disabled("Undo")
+  drag(tab, :finger, upper, 7, 2)
+  drag(tab, :finger, lower, 1, 2)
+  expect height(tab, "C1") == "2"
+  tab.click("Erase")
+  tap(tab, :finger, 6)
+  expect height(tab, "C1") == "1–6"
+}
+
+test "a finger drags the lower thumb after the mouse has moved the upper one" {
+  set_time_limit(2m)
+  tab = at_plot("C1")
+  tap(tab, :mouse, 6)
+  expect height(tab, "C1") == "1–6"
+  drag(tab, :finger, lower, 1, 3)
+  expect height(tab, "C1") == "3–6"
+}
