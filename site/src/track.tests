@@ -146,3 +146,24 @@ test "a finger drags the lower thumb after the mouse has moved the upper one" {
   drag(tab, :finger, lower, 1, 3)
   expect height(tab, "C1") == "3–6"
 }
+
+test "whatever was used last, a thumb goes where it's dragged as far as the other, in one move" {
+  set_time_limit(3m)
+  tab = at_plot("C1")
+  var rng = random.new(each(0..3)), ranges: List<(Int, Int)> = [(1, 7)]
+  for _ in 0..10 {
+    (low, high) = ranges[ranges.size - 1]
+    (pointer, to) = (if rng.below(3) == 0 { Pointer.mouse } else { :finger }, 1 + rng.below(7))
+    is_lower = rng.below(2) == 0
+    drag(tab, pointer, if is_lower { lower } else { upper }, if is_lower { low } else { high }, to)
+    next = if is_lower { (min(to, high), high) } else { (low, max(to, low)) }
+    expect thumbs(tab) == "{next.0} to {next.1}"
+    if next != (low, high) { ranges.push(next) }
+  }
+
+  for moves, (low, high) in reverse ranges {
+    expect height(tab, "C1") == if low == high { "{low}" } else { "{low}–{high}" }
+    expect tab.is_enabled("Undo") == (moves > 0)
+    if moves > 0 { tab.click("Undo") }
+  }
+}
