@@ -28,10 +28,10 @@ test "dragging a thumb past several heights is one change" {
   tab = open_tab("/")
   thumb = tab.bounding_box("At least")
   step = tab.bounding_box("Exactly 2").x - tab.bounding_box("Exactly 1").x
-  tab.point_at("At least", 8.0, thumb.height / 2.0)
+  tab.point_at(css(".thumbs"), 8.0, thumb.height / 2.0)
   tab.pointer_down()
   for steps in [1.0, 2.0, 3.0] {
-    tab.point_at("At least", 8.0 + steps * step, thumb.height / 2.0)
+    tab.point_at(css(".thumbs"), 8.0 + steps * step, thumb.height / 2.0)
   }
 
   tab.pointer_up()

@@ -3,6 +3,7 @@ import widgets/range_slider
 import ./rules/grid { Plot }
 import ./rules/plan { Range, exactly }
 import ./session
+import ./track { Track }
 import ./wording { floors_in }
 
 pub view Editor() {
@@ -22,13 +23,34 @@ pub view Editor() {
 view Controls(plot: Plot, range: Range) {
   // The thumbs run ahead of the plan while they're dragged, so that a drag is one change.
   var thumbs = range_slider.Range { low: range.low, high: range.high }
+  var holds_lower = false
   live shown = Range { low: @thumbs.low, high: @thumbs.high }
   live tallest = session.evidence.tallest
 
   task follow_plan {
     restart on range
 
+    show_plan()
+  }
+
+  fn show_plan() {
     @thumbs = range_slider.Range { low: range.low, high: range.high }
+  }
+
+  fn floors_at(share: F64) -> F64 { 1.0 + share * F64(@tallest - 1) }
+
+  fn grab(share: F64) {
+    @holds_lower = floors_at(share) < F64(@thumbs.low + @thumbs.high) / 2.0
+    Window.focus_match(".thumbs input", if @holds_lower { 0 } else { 1 })
+  }
+
+  fn slide(share: F64) {
+    floors = floors_at(share).round()
+    if @holds_lower {
+      @thumbs.low = floors.to_int_clamped(1, @thumbs.high)
+    } else {
+      @thumbs.high = floors.to_int_clamped(@thumbs.low, @tallest)
+    }
   }
 
   <div class="row">
@@ -59,16 +81,23 @@ view Controls(plot: Plot, range: Range) {
         "{height}"
       </button>
     }
-    <range_slider.Slider
+    <Track
       class="thumbs"
-      aria-label="Range of heights"
-      low_label="At least"
-      high_label="At most"
-      min={1}
-      max={@tallest}
-      value={edit @thumbs}
-      on.change={session.set_range(plot, @shown)}
-      on.pointercancel={session.set_range(plot, @shown)}
-    />
+      inset={16.0}
+      on.grab={grab(value)}
+      on.slide={slide(value)}
+      on.drop={session.set_range(plot, @shown)}
+      on.cancel={show_plan()}
+    >
+      <range_slider.Slider
+        aria-label="Range of heights"
+        low_label="At least"
+        high_label="At most"
+        min={1}
+        max={@tallest}
+        value={edit @thumbs}
+        on.change={session.set_range(plot, @shown)}
+      />
+    </Track>
   </div>
 }

@@ -39,8 +39,9 @@ test "after an interrupted drag, the thumbs still agree with the plan" {
   tab = open_tab("/")
   step = tab.bounding_box("Exactly 2").x - tab.bounding_box("Exactly 1").x
   middle = tab.bounding_box("At least").height / 2.0
-  tab.finger_down("At least", 8.0, middle)
-  tab.finger_move("At least", 8.0 + 2.0 * step, middle)
+  tab.finger_down(css(".thumbs"), 8.0, middle)
+  tab.finger_move(css(".thumbs"), 8.0 + 2.0 * step, middle)
+  expect tab.value("At least") == "3"
   tab.cancel_touch()
-  expect tab.value("At least") == "3" and heights(tab) == "1–5 1–5 1 1–5 5 1–5 1–5 3–5 1–5"
+  expect tab.value("At least") == "1" and heights(tab) == fresh_hamlet
 }

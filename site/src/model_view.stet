@@ -17,6 +17,7 @@ pub table Nudge | across: F64 | down: F64 {
 }
 
 var angle = Angle {}
+var angle_at_press = Angle {}
 var pointers = gestures.Pointers.new()
 var now = Pose.empty(session.current.side())
 
@@ -48,12 +49,19 @@ pub view Model() {
     id="model"
     picture={:model(@shown)}
     aria-label="A model of the town, built from your plan"
-    on.pointerdown={@pointers.press(event)}
+    on.pointerdown={
+      if @pointers.count() == 0 { @angle_at_press = @angle }
+      @pointers.press(event)
+    }
     on.pointermove={
       if @pointers.move(event) is some(motion) { @angle.follow(motion.dx, motion.dy) }
     }
     on.pointerup={if @pointers.lift(event) { select_under(event) }}
-    on.pointercancel={@pointers.cancel(event)}
+    on.pointercancel={
+      // A finger moves a little before the browser takes it for a scroll.
+      @angle = @angle_at_press
+      @pointers.cancel(event)
+    }
   />
   if @angle == (Angle {}) {
     <span class="corner">"Drag to turn"</span>

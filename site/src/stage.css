@@ -42,7 +42,6 @@ input {
   overflow: visible;
   appearance: none;
   background: linear-gradient(90deg, #4b4a8c, #f6c9a4 17%, #9fd2f5 50%, #ffa865 83%, #473473) center / 100% 8px no-repeat;
-  cursor: pointer;
 }
 
 input::-webkit-slider-runnable-track { height: var(--thumb); background: none; }

@@ -6,6 +6,7 @@ import ./rules/grid { plots }
 import ./rules/plan { certain_light }
 import ./rules/sun { Light }
 import ./session
+import ./track { Track }
 import ./wording
 
 live sun_now = session.season.sun_at(session.time)
@@ -14,6 +15,8 @@ live lights =
   plots(session.current.side()).map(roof => certain_light(session.current.plan, roof, @sun_now))
 
 pub view Stage() {
+  var grabbed_at = session.time
+
   <div class="stage">
     <Model/>
     <ul class="legend" aria-label="Roofs in the model">
@@ -23,8 +26,18 @@ pub view Stage() {
     </ul>
     <p class="time">{wording.time_of_day(session.time)}</p>
   </div>
-  <div class="track">
+  <Track
+    class="track"
+    inset={12.0}
+    on.grab={
+      @grabbed_at = session.time
+      Window.focus("sun")
+    }
+    on.slide={session.move_sun((value * F64(dusk)).round().to_int_clamped(0, dusk))}
+    on.cancel={session.move_sun(@grabbed_at)}
+  >
     <input
+      id="sun"
       type="range"
       aria-label="Sun"
       aria-valuetext={wording.time_of_day(session.time)}
@@ -37,7 +50,7 @@ pub view Stage() {
     for hour in Hour.all {
       <span class="notch" style.--share={F64(day.time_of(hour)) / F64(dusk)}></span>
     }
-  </div>
+  </Track>
 }
 
 fn roof_count(light: Light?) -> Size { @lights.count(it => it == light) }

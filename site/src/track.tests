@@ -167,3 +167,29 @@ test "whatever was used last, a thumb goes where it's dragged as far as the othe
     if moves > 0 { tab.click("Undo") }
   }
 }
+
+test "the sun follows a tap or a drag, and goes back if the drag is interrupted" {
+  tab = on_a_phone("hamlet-1")
+  sun = css(".track")
+  tab.tap(sun)
+  expect tab.value("Sun") == "18"
+  tab.finger_down(sun, 180.0, 14.0)
+  tab.finger_move(sun, 2.0, 14.0)
+  expect tab.value("Sun") == "0"
+  tab.cancel_touch()
+  expect tab.value("Sun") == "18"
+}
+
+test "the keys go on with the slider that the mouse last used" {
+  set_time_limit(2m)
+  tab = at_plot("C1")
+  for (floors, key) in [(6, "left"), (2, "right")] {
+    tap(tab, :mouse, floors)
+    tab.press(key)
+  }
+
+  expect height(tab, "C1") == "3–5"
+  tab.click(css(".track"))
+  tab.press("right")
+  expect tab.value("Sun") == "19"
+}
