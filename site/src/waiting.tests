@@ -1,16 +1,23 @@
 // Towns that wait for room, which mustn't cost any other town its plan, its win or its moves.
-import test_tabs { BrowserTab, wait }
-import ./playing { all_stored, build, height, heights, open_town, town_shown }
+import random
+import test_tabs { BrowserTab, TabStorageArea }
+import ./playing { build, height, heights, make_a_move, open_town, town_shown }
+import ./rules/level { Level }
 
 with test_tabs
 
 // This is about what Chromium allows, less what the toolchain stores for itself.
 const quota = 5 * 1024 * 1024 - 180
 
+fn room_left(tab: BrowserTab) -> Int {
+  quota - [TabStorageArea.local, :unsent].sum(area => {
+    tab.stored_keys(area).sum(key => key.size + (tab.stored(area, key)?.size else 0))
+  })
+}
+
 fn leave_room(tab: BrowserTab, characters: Int) {
   make_room(tab)
-  used = all_stored(tab).sum(it => it.0.size + (it.1?.size else 0))
-  tab.store(:local, "filler", "x".repeat(quota - used - characters), is_heard: false)
+  tab.store(:local, "filler", "x".repeat(room_left(tab) - characters), is_heard: false)
 }
 
 fn make_room(tab: BrowserTab) { tab.store(:local, "filler", none, is_heard: false) }
@@ -52,4 +59,39 @@ test "a city that a hamlet has overtaken is saved with its move, once there's ro
   expect height(tab, "B1") == "5"
   tab.click("Undo")
   expect height(tab, "B1") == "1–7" and tab.is_disabled("Undo")
+}
+
+// What a town takes in the save and on the shelf, with a little to spare for its place.
+fn plan_size(level: Level) -> Int { 19 * level.side * level.side + 200 }
+
+fn moves_size(level: Level) -> Int { 19 * level.side * level.side + 70 }
+
+test "whatever the room and the order of play, only what doesn't fit waits, under a warning" {
+  set_time_limit(3m)
+  (room, is_full_at_first) = each((500, true), (700, false), (1100, true), (5000, true))
+  var levels = Level.all.map(it => it), rng = random.new(room)
+  rng.shuffle(edit levels)
+  tab = open_town("hamlet-2")
+  build(tab, "A1=5")
+  leave_room(tab, if is_full_at_first { 0 } else { room })
+  for level in levels {
+    tab.click(level.title)
+    if level == :hamlet { tab.click("Next number") }
+    make_a_move(tab)
+  }
+
+  if is_full_at_first { leave_room(tab, room) }
+  tab.click("Next number")
+  (left, was_warning) = (room_left(tab), is_warning(tab))
+  var is_all_saved = true
+  for level in levels {
+    tab.visit("/?town={level.name}-{if level == :hamlet { 3 } else { 1 }}")
+    expect tab.is_enabled("Start over") or left < plan_size(level)
+    expect tab.is_enabled("Undo") or tab.is_disabled("Start over") or left < moves_size(level)
+    if tab.is_disabled("Undo") { is_all_saved = false }
+  }
+
+  expect was_warning != is_all_saved
+  tab.visit("/?town=hamlet-2")
+  expect height(tab, "A1") == "5" and tab.is_enabled("Undo")
 }
