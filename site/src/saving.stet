@@ -5,8 +5,8 @@ import ./rules/game { Game }
 import ./rules/history { History }
 import ./rules/journal { Journal, read_history, with_journal }
 import ./rules/level { TownId }
-import ./rules/places { Move, Place }
-import ./rules/progress { Draft, Progress, read_save }
+import ./rules/outbox { Outbox }
+import ./rules/progress { Progress, read_save }
 
 pub const save_key = "progress"
 const moves_key = "moves"
@@ -26,11 +26,10 @@ data Saved { text: Text?, progress: Progress, is_damaged: Bool = false }
 // The save as this tab last saw it, and the plans, places and moves that it hasn't yet managed to
 // add.
 var saved = load()
-var drafts = List<Draft>()
-var new_places = List<Move>()
+var outbox = Outbox()
 var journals = List<(TownId, Journal)>()
 
-pub live progress = @saved.progress.with_drafts(@drafts).with_moves(@new_places)
+pub live progress = @outbox.over(@saved.progress)
 
 fn stored_text() -> Text? { Storage.get(:unsent, save_key) }
 
@@ -51,12 +50,16 @@ pub fn read_again() {
   if stored_text() != @saved.text { @saved = load() }
 }
 
-pub fn save(town: TownId, game: Game, is_hint: Bool = false) {
+pub fn save_move(town: TownId, history: History) {
   read_again()
-  waiting = copy @drafts.first_where(it => it.town == town)
-  draft = Draft(town, game, @saved.progress, waiting: waiting, is_hint: is_hint)
-  @drafts.retain(it => it.town != town)
-  @drafts.push(draft)
+  @outbox.add(town, history.current(), @saved.progress, moved_at_ms: Clock.now().ms())
+  @journals.retain(it => it.0 != town)
+  @journals.push((town, Journal(history)))
+  write()
+}
+
+pub fn save_hint(town: TownId, game: Game) {
+  @outbox.add(town, game, @saved.progress, is_hint: true)
   write()
 }
 
@@ -64,53 +67,65 @@ pub fn save(town: TownId, game: Game, is_hint: Bool = false) {
 pub fn catch_up(town: TownId, game: Game) {
   // Two tabs' moves can make a win between them, which neither has saved.
   is_new_win = game.is_won() and not @progress.has_won(town)
-  if is_new_win or @drafts.any(it => it.town == town) {
-    save(town, game)
-  } else if @saved.is_damaged or @slot.has_failed or not @drafts.is_empty() {
-    write()
-  } else {
-    save_moves()
-  }
+  if is_new_win or @outbox.waiting_towns().has(town) { @outbox.add(town, game, @saved.progress) }
+  write()
 }
 
 fn write() {
+  if @saved.is_damaged or @slot.has_failed or not @outbox.waiting_towns().is_empty() {
+    save_plans()
+  }
+
+  save_moves()
+}
+
+// A slot warns until its next save works, so whatever doesn't fit is tried last.
+fn save_plans() {
   if replace(edit @saved.is_damaged, false) {
     toasts.show("Some saved progress couldn't be read.", kind: :warning, duration: 0s)
   }
 
+  towns = @outbox.waiting_towns()
+  if send(towns) or towns.size == 1 { return }
+  while @outbox.smallest_town(@saved.progress) is some(town) and send([town]) {}
+}
+
+// Returns false if there's no room for these towns.
+fn send(towns: [TownId]) -> Bool {
+  (next, rest) = @outbox.sent(towns, @saved.progress)
+
   // This also sets aside a save that's damaged, and tells the player if it fails.
-  @slot.set(@progress)
-  if @slot.has_failed { return }
-  @saved = Saved { text: stored_text(), progress: @progress }
-  @drafts.clear()
-  @new_places.clear()
-  save_moves()
+  @slot.set(next)
+  if @slot.has_failed { return false }
+  @saved = Saved { text: stored_text(), progress: next }
+  @outbox = rest
+  true
 }
 
-// The next save takes these moves with it, and makes the town its size's place.
-pub fn note_moves(town: TownId, history: History) {
-  move = Move { place: Place { town, moved_at_ms: Clock.now().ms() }, seen: @progress.places() }
-  @new_places.retain(it => it.place.town.level != town.level)
-  @new_places.push(move)
-  @journals.retain(it => it.0 != town)
-  @journals.push((town, Journal(history)))
-}
+fn stored_shelf() -> Text { Storage.get(:unsent, moves_key) else "" }
 
-// Moves wait for their plans, since those that are stored still lead to the plans that are.
+// A town's moves wait for its plan, since those that are stored still lead to the plan that is.
 fn save_moves() {
-  if @journals.is_empty() or not @drafts.is_empty() { return }
-  @moves_slot.set(newest_shelf())
-  if not @moves_slot.has_failed { @journals.clear() }
+  // If another tab has changed a plan while this tab's moves waited, that tab's moves stand.
+  @journals.retain(((town, moves)) => moves.leads_to(@progress.ranges_of(town)))
+  if @journals.is_empty() and @moves_slot.has_failed { @moves_slot.set(stored_shelf()) }
+  loop {
+    shelf = stored_shelf()
+    ready = @journals.filter(((town, moves)) => moves.leads_to(@saved.progress.ranges_of(town)))
+    (town, smallest) =
+      ready.map(it => (it.0, with_journal(shelf, it.0, it.1))).min_by(it => it.1.size) else return
+    @moves_slot.set(smallest)
+    if @moves_slot.has_failed { return }
+    @journals.retain(it => it.0 != town)
+  }
 }
 
-pub fn history_of(town: TownId, game: Game) -> History { read_history(newest_shelf(), town, game) }
-
-// If another tab has changed a plan while this tab's moves waited, that tab's moves stand.
-fn newest_shelf() -> Text {
-  var shelf = Storage.get(:unsent, moves_key) else ""
-  for (town, moves) in @journals {
-    if moves.leads_to(@progress.ranges_of(town)) { shelf = with_journal(shelf, town, moves) }
+pub fn history_of(town: TownId, game: Game) -> History {
+  var shelf = stored_shelf()
+  if @journals.first_where(it => it.0 == town) is some((_, moves))
+      and moves.leads_to(game.ranges()) {
+    shelf = with_journal(shelf, town, moves)
   }
 
-  shelf
+  read_history(shelf, town, game)
 }

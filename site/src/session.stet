@@ -172,14 +172,13 @@ fn after_change() {
   @hint = none
   @slip = none
   end_wait()
-  saving.note_moves(@town, @history)
-  saving.save(@town, @current)
+  saving.save_move(@town, @history)
 }
 
 pub fn ask_for_hint() {
   // Saving the count mustn't undo a move that this tab hasn't yet heard of.
   follow_other_tab()
-  saving.save(@town, @current, is_hint: true)
+  saving.save_hint(@town, @current)
   @hint = @current.hint()
   @is_hint_explained = false
   @slip = none
