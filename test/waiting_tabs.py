@@ -4,7 +4,9 @@
 A page test's tabs take turns, so they can't overwrite each other. To run each case 20 times, from
 the project's top: `stet build && SITE=site/tmp/site test/waiting_tabs.py 20`.
 """
+import json
 import os
+import random
 import sys
 import tempfile
 import time
@@ -21,6 +23,7 @@ STORED = "Object.entries(localStorage).sort().join()"
 
 class Town(Tab):
     def __init__(self, browser, site, slug):
+        self.slug = slug
         self.address = f"{site}/?town={slug}"
         super().__init__(browser, self.address)
 
@@ -114,7 +117,57 @@ def two_waiting_tabs_keep_their_wins(browser, site):
     expect([len(it.undo_all()) > 1 for it in tabs], [True] * 3)
 
 
-CASES = [a_waiting_tab_leaves_another_its_undo, two_waiting_tabs_keep_their_wins]
+def a_crowd_loses_nothing_while_the_player_plays_on(browser, site):
+    """Half of the tabs share a city, with a plot each, and the rest have a hamlet each."""
+    count = int(os.environ.get("TABS", 6))
+    player = Town(browser, site, "village-1")
+    player.build("A1=1")
+    sharers = [Town(browser, site, "city-7") for _ in range(count // 2)]
+    loners = [Town(browser, site, f"hamlet-{number + 1}") for number in range(count // 2)]
+    tabs = [player] + sharers + loners
+    fill_storage(tabs)
+
+    city, hints, plans = sharers[0].heights(), {}, {}
+    free = [index for index, shown in enumerate(city) if "–" in shown]
+    for tab in random.sample(sharers + loners, len(tabs) - 1):
+        fresh = tab.heights()
+        index = free.pop() if tab in sharers else fresh.index("1–5")
+        plans[tab] = [fresh]
+        for height in random.sample("12345", random.randint(1, 3)):
+            tab.build(f"{plots(6 if tab in sharers else 3)[index]}={height}")
+            plans[tab].insert(0, tab.heights())
+            tab.click("#hint")
+            hints[tab.slug] = hints.get(tab.slug, 0) + 1
+        if tab in sharers:
+            city[index] = height
+        wait_until(tab.is_warning, "it warns")
+
+    make_room(tabs)
+    heights = ["2", "3"] * 10
+    for height in heights:
+        player.click(f"[aria-label='Exactly {height}']")
+        player.click("#hint")
+        time.sleep(random.random() / 20)
+    hints[player.slug] = len(heights)
+    settle(tabs)
+
+    save = json.loads(player.evaluate("localStorage['stet-account/:unsent/progress']"))
+    counts = {"{level}-{number}".format(**it["town"]): it["aid"]["hints"] for it in save["visits"]}
+    expect(counts, hints)
+    expect([it["town"]["level"] for it in save["places"]][2:], ["village"])
+    for tab in tabs:
+        tab.reload()
+    expect(sharers[0].heights(), city)
+    expect([it[0] for it in player.undo_all()], heights[::-1] + ["1", "1–6"])
+    for tab in loners:
+        expect(tab.undo_all(), plans[tab])
+
+
+CASES = [
+    a_waiting_tab_leaves_another_its_undo,
+    two_waiting_tabs_keep_their_wins,
+    a_crowd_loses_nothing_while_the_player_plays_on,
+]
 
 
 def main():
