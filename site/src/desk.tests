@@ -79,7 +79,7 @@ test "a town's damaged moves are dropped, and cost nothing else" {
   build(tab, "A1=4 B1=5 A2=2")
   tab.click("Undo")
   shelf = tab.stored(:unsent, "moves") else ""
-  tab.store(:unsent, "moves", shelf.replace("[1,5,5]", each("oops", "[1,3,3]")))
+  tab.store(:unsent, "moves", shelf.replace("[1,5,5]", each("oops", "[1,3,3]")), is_heard: false)
   tab.reload()
   expect heights(tab) == "4 5 1 1–5 5 1–5 1–5 1–5 1–5" and has_no_moves(tab)
   expect tab.count(css(".toast")) == 0

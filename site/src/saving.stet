@@ -3,13 +3,13 @@ import storage
 import widgets/toasts
 import ./rules/game { Game }
 import ./rules/history { History }
-import ./rules/journal { Journal, read_history, with_journal }
+import ./rules/journal { Journal, lacks, line_for, read_history, with_line }
 import ./rules/level { TownId }
 import ./rules/outbox { Outbox }
 import ./rules/progress { Progress, read_save }
 
 pub const save_key = "progress"
-const moves_key = "moves"
+pub const moves_key = "moves"
 
 // The slots are only written to, since after a failed save one no longer follows what's stored.
 // Nothing is sent anywhere, but :unsent is the one area that outlasts a crash of the browser.
@@ -23,12 +23,13 @@ fn read_as_is(text: Str) -> Text? { text }
 // `is_damaged` is cleared once the player has been told.
 data Saved { text: Text?, progress: Progress, is_damaged: Bool = false }
 
-// The save as this tab last saw it, and the plans, places and moves that it hasn't yet managed to
-// add.
+// The save as this tab last saw it, and the plans and places that it hasn't yet managed to add.
 var saved = load()
 var outbox = Outbox()
-var journals = List<(TownId, Journal)>()
 
+// This tab's lines of the shelf. It keeps them once they're saved, to put back any that another tab
+// overwrites.
+var own_lines = List<(TownId, Text)>()
 pub live progress = @outbox.over(@saved.progress)
 
 fn stored_text() -> Text? { Storage.get(:unsent, save_key) }
@@ -50,44 +51,34 @@ pub fn read_again() {
   if stored_text() != @saved.text { @saved = load() }
 }
 
-pub fn save_move(town: TownId, history: History) {
-  read_again()
+// A change is noted against the save that the plan on show came from, so that it undoes nothing
+// that this tab hasn't yet heard of.
+pub fn note_move(town: TownId, history: History) {
   @outbox.add(town, history.current(), @saved.progress, moved_at_ms: Clock.now().ms())
-  @journals.retain(it => it.0 != town)
-  @journals.push((town, Journal(history)))
-  write()
+  known = stored_shelf().lines() + @own_lines.map(it => it.1[..])
+  line = line_for(town, Journal(history), known, Clock.now().ms())
+  @own_lines.retain(it => it.0 != town)
+  @own_lines.push((town, line))
 }
 
-pub fn save_hint(town: TownId, game: Game) {
+pub fn note_hint(town: TownId, game: Game) {
   @outbox.add(town, game, @saved.progress, is_hint: true)
-  write()
 }
 
-// Saves what has waited for room, and mends damage. It adds no town that's only being looked at.
-pub fn catch_up(town: TownId, game: Game) {
+// Saves whatever fits, and mends damage. It adds no town that's only being looked at.
+pub fn save_plans(town: TownId, game: Game) {
   // Two tabs' moves can make a win between them, which neither has saved.
   is_new_win = game.is_won() and not @progress.has_won(town)
   if is_new_win or @outbox.waiting_towns().has(town) { @outbox.add(town, game, @saved.progress) }
-  write()
-}
-
-fn write() {
-  if @saved.is_damaged or @slot.has_failed or not @outbox.waiting_towns().is_empty() {
-    save_plans()
-  }
-
-  save_moves()
-}
-
-// A slot warns until its next save works, so whatever doesn't fit is tried last.
-fn save_plans() {
+  towns = @outbox.waiting_towns()
+  if towns.is_empty() and not @saved.is_damaged and not @slot.has_failed { return }
   if replace(edit @saved.is_damaged, false) {
     toasts.show("Some saved progress couldn't be read.", kind: :warning, duration: 0s)
   }
 
-  towns = @outbox.waiting_towns()
+  // A slot warns until its next save works, so whatever doesn't fit is tried last.
   if send(towns) or towns.size == 1 { return }
-  while @outbox.smallest_town(@saved.progress) is some(town) and send([town]) {}
+  while @outbox.smallest_town(@saved.progress) is some(smallest) and send([smallest]) {}
 }
 
 // Returns false if there's no room for these towns.
@@ -105,27 +96,23 @@ fn send(towns: [TownId]) -> Bool {
 fn stored_shelf() -> Text { Storage.get(:unsent, moves_key) else "" }
 
 // A town's moves wait for its plan, since those that are stored still lead to the plan that is.
-fn save_moves() {
-  // If another tab has changed a plan while this tab's moves waited, that tab's moves stand.
-  @journals.retain(((town, moves)) => moves.leads_to(@progress.ranges_of(town)))
-  if @journals.is_empty() and @moves_slot.has_failed { @moves_slot.set(stored_shelf()) }
+pub fn save_moves() {
+  var shelf = stored_shelf()
   loop {
-    shelf = stored_shelf()
-    ready = @journals.filter(((town, moves)) => moves.leads_to(@saved.progress.ranges_of(town)))
-    (town, smallest) =
-      ready.map(it => (it.0, with_journal(shelf, it.0, it.1))).min_by(it => it.1.size) else return
-    @moves_slot.set(smallest)
+    lines = shelf.lines()
+    @own_lines.retain(it => lines.has(it.1) or lacks(lines, it.1, @progress))
+    ready = @own_lines.filter(it => lacks(lines, it.1, @saved.progress))
+    shelf = ready.map(it => with_line(shelf, it.1)).min_by(it => it.size) else break
+    @moves_slot.set(shelf)
     if @moves_slot.has_failed { return }
-    @journals.retain(it => it.0 != town)
   }
+
+  // This ends a warning about moves that another tab has since replaced.
+  if @moves_slot.has_failed { @moves_slot.set(shelf) }
 }
 
 pub fn history_of(town: TownId, game: Game) -> History {
-  var shelf = stored_shelf()
-  if @journals.first_where(it => it.0 == town) is some((_, moves))
-      and moves.leads_to(game.ranges()) {
-    shelf = with_journal(shelf, town, moves)
-  }
-
-  read_history(shelf, town, game)
+  shelf = stored_shelf()
+  waiting = @own_lines.first_where(it => it.0 == town and lacks(shelf.lines(), it.1, @progress))
+  read_history(waiting?.1 else shelf, town, game)
 }

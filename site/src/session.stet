@@ -12,7 +12,8 @@ import ./rules/level { Level, TownId }
 import ./rules/plan { Bound, Range }
 import ./saving
 
-live other_tabs = storage.watch(saving.save_key, on.outside_change: follow_other_tab())
+live other_plans = storage.watch(saving.save_key, on.outside_change: hear_of_plans())
+live other_moves = storage.watch(saving.moves_key, on.outside_change: hear_of_moves())
 
 // What the address asked for as the page opened.
 var link = router.query("town")
@@ -67,7 +68,7 @@ pub fn open(id: TownId) {
 
 pub fn open_level(chosen: Level) {
   // The latest move may be one that this tab hasn't yet heard of.
-  follow_other_tab()
+  catch_up()
   open(saving.progress.latest_at(chosen))
 }
 
@@ -84,7 +85,7 @@ task remember_town {
   restart on @town
 
   router.replace("?town={@town.slug()}")
-  follow_other_tab()
+  catch_up()
 }
 
 task report_bad_link {
@@ -102,9 +103,33 @@ fn follow_other_tab() {
   saving.read_again()
   theirs = Game.resumed(@current.puzzle, saving.progress.ranges_of(@town))
   if theirs.plan != @current.plan { take_up(History(theirs)) }
+}
 
-  // There may be room again for what this tab couldn't save, or damage to mend.
-  saving.catch_up(@town, @current)
+// There may be room again for what this tab couldn't save, or damage to mend.
+fn catch_up() {
+  follow_other_tab()
+  saving.save_plans(@town, @current)
+  saving.save_moves()
+}
+
+// The other tab's moves are on their way, and it may be closed before it could put them back. So
+// this tab's wait until those are heard of, or for a moment if there are none.
+fn hear_of_plans() {
+  follow_other_tab()
+  saving.save_plans(@town, @current)
+  save_moves_soon()
+}
+
+fn hear_of_moves() {
+  follow_other_tab()
+  saving.save_moves()
+}
+
+action save_moves_soon() {
+  restart if running
+
+  await sleep(200ms)
+  hear_of_moves()
 }
 
 pub fn select(plot: Plot) {
@@ -162,23 +187,22 @@ pub fn step_forward() {
 
 pub fn go_back() {
   found = @history.go_back() else return
-  after_change()
-  @slip = found
+  after_change(slip: found)
   select(found.plot)
 }
 
-fn after_change() {
+fn after_change(slip: Slip? = none) {
   play_day.stop()
   @hint = none
-  @slip = none
+  @slip = slip
   end_wait()
-  saving.save_move(@town, @history)
+  saving.note_move(@town, @history)
+  catch_up()
 }
 
 pub fn ask_for_hint() {
-  // Saving the count mustn't undo a move that this tab hasn't yet heard of.
-  follow_other_tab()
-  saving.save_hint(@town, @current)
+  saving.note_hint(@town, @current)
+  catch_up()
   @hint = @current.hint()
   @is_hint_explained = false
   @slip = none

@@ -95,3 +95,17 @@ test "whatever the room and the order of play, only what doesn't fit waits, unde
   tab.visit("/?town=hamlet-2")
   expect height(tab, "A1") == "5" and tab.is_enabled("Undo")
 }
+
+// What was stored before a save is what a tab that has missed it would write back.
+test "a tab puts back its moves if another overwrites them, even ones that left the plan as it was" {
+  set_time_limit(2m)
+  tab = open_town("hamlet-2")
+  build(tab, "A1=5")
+  stale = tab.stored(:unsent, "moves")
+  build(tab, "B1=2")
+  is_undone = each(false, true)
+  if is_undone { tab.click("Undo") }
+  tab.store(:unsent, "moves", stale)
+  tab.reload()
+  expect tab.is_enabled("Undo") and tab.is_enabled("Redo") == is_undone
+}

@@ -1,3 +1,4 @@
+import random
 import ./generator { generate }
 import ./grid { Plot }
 import ./helpers { plot }
@@ -24,6 +25,11 @@ fn played(town: TownId, steps: [Step]) -> History {
   history
 }
 
+// The clock has stopped, so the turns alone keep the order.
+fn with_journal(shelf: Str, town: TownId, journal: Journal) -> Text {
+  with_line(shelf, line_for(town, journal, shelf.lines(), 50))
+}
+
 // A1 is 4, and B1 was 5 until that was undone.
 fn short_history() -> History {
   played(hamlet(1), [:set(plot("A1"), exactly(4)), :set(plot("B1"), exactly(5)), :undo])
@@ -34,9 +40,10 @@ const short_line = `hamlet-1 {"start":[{"low":1,"high":5},{"low":1,"high":5},{"l
   + `{"low":1,"high":5},{"low":1,"high":5},{"low":1,"high":5}],`
   + `"moves":[[[0,4,4]],[[1,5,5]]],"at":1}`
 
-test "moves are saved in this form" {
-  expect with_journal("", hamlet(1), Journal(short_history())) == short_line
-  expect read_history(short_line, hamlet(1), short_history().current()) == short_history()
+test "moves are saved in this form, and are read with or without their turn" {
+  expect with_journal("", hamlet(1), Journal(short_history())) == "{short_line} 50"
+  expect read_history(short_line + each("", " 50"), hamlet(1), short_history().current())
+    == short_history()
 }
 
 test "any history comes back as it was saved" (steps: List<Step>) {
@@ -90,4 +97,23 @@ test "damage to one town's line costs no other town its moves" (noise: Text) {
   for number in 1..=20 { shelf = with_journal(shelf, hamlet(number), journal) }
   shelf = shelf.replace("hamlet-7 ", "hamlet-7 oops\n{scrap}\n")
   expect towns_kept(with_journal(shelf, hamlet(9), journal)).size == 19
+}
+
+test "in whatever order the lines arrive, the latest 20 are kept, and then none is lacking" (
+  seed: u32,
+) {
+  (journal, plan) = (Journal(short_history()), short_history().current().ranges())
+  var lines = List<Text>(), progress = Progress {}, shelf = "", rng = random.new(seed)
+  for number in 1..=30 {
+    progress.record(hamlet(number), plan, false)
+    lines.push(line_for(hamlet(number), journal, [], number))
+  }
+
+  rng.shuffle(edit lines)
+  for line in lines {
+    if lacks(shelf.lines(), line, progress) { shelf = with_line(shelf, line) }
+  }
+
+  expect towns_kept(shelf) == List.filled_by(20, it => Int(it) + 11)
+  expect not lines.any(it => lacks(shelf.lines(), it, progress))
 }

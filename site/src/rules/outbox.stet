@@ -66,7 +66,11 @@ pub fn Outbox.sent(self, towns: [TownId], saved: Progress) -> (Progress, Outbox)
 // The waiting town that would add least to the save. If that doesn't fit, none does.
 pub fn Outbox.smallest_town(self, saved: Progress) -> TownId? {
   @waiting_towns().min_by(town => {
-    before = Progress { saved_places: saved.places(), visits: saved.visits.filter(it => it.town == town) }
+    before = Progress {
+      saved_places: saved.places(),
+      visits: saved.visits.filter(it => it.town == town),
+    }
+
     json.encode(@sent([town], before).0).size - json.encode(before).size
   })
 }
