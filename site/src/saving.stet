@@ -23,13 +23,14 @@ fn read_as_is(text: Str) -> Text? { text }
 // `is_damaged` is cleared once the player has been told.
 data Saved { text: Text?, progress: Progress, is_damaged: Bool = false }
 
-// The save as this tab last saw it, and the plans and places that it hasn't yet managed to add.
+// The save as this tab last saw it, and the plans and places that it's adding.
 var saved = load()
-var outbox = Outbox()
+var outbox = Outbox(100_000_000 + Random.below(800_000_000))
 
 // This tab's lines of the shelf. It keeps them once they're saved, to put back any that another tab
 // overwrites.
 var own_lines = List<(TownId, Text)>()
+live waiting_towns = @outbox.waiting_towns(@saved.progress)
 pub live progress = @outbox.over(@saved.progress)
 
 fn stored_text() -> Text? { Storage.get(:unsent, save_key) }
@@ -48,7 +49,10 @@ fn load() -> Saved {
 }
 
 pub fn read_again() {
-  if stored_text() != @saved.text { @saved = load() }
+  if stored_text() == @saved.text { return }
+  found = load()
+  @outbox.follow(@saved.progress, found.progress, Clock.now().ms())
+  @saved = found
 }
 
 // A change is noted against the save that the plan on show came from, so that it undoes nothing
@@ -66,30 +70,38 @@ pub fn note_hint(town: TownId, game: Game) {
 }
 
 // Saves whatever fits, and mends damage. It adds no town that's only being looked at.
-pub fn save_plans(town: TownId, game: Game) {
+pub fn save_plans(town: TownId, game: Game, is_by_player: Bool = false) {
   // Two tabs' moves can make a win between them, which neither has saved.
   is_new_win = game.is_won() and not @progress.has_won(town)
-  if is_new_win or @outbox.waiting_towns().has(town) { @outbox.add(town, game, @saved.progress) }
-  towns = @outbox.waiting_towns()
-  if towns.is_empty() and not @saved.is_damaged and not @slot.has_failed { return }
+  if is_new_win or @waiting_towns.has(town) { @outbox.add(town, game, @saved.progress) }
+  if @waiting_towns.is_empty() and not @saved.is_damaged and not @slot.has_failed { return }
   if replace(edit @saved.is_damaged, false) {
     toasts.show("Some saved progress couldn't be read.", kind: :warning, duration: 0s)
   }
 
   // A slot warns until its next save works, so whatever doesn't fit is tried last.
-  if send(towns) or towns.size == 1 { return }
-  while @outbox.smallest_town(@saved.progress) is some(smallest) and send([smallest]) {}
+  if @waiting_towns.size != 1 and send(@waiting_towns, true) { return }
+  send_each(true)
+
+  // A plan that only just fits goes without its receipt, unless other tabs are likely to be saving.
+  if is_by_player { send_each(false) }
+}
+
+fn send_each(with_receipts: Bool) {
+  while @outbox.smallest_town(@saved.progress, Clock.now().ms(), with_receipts) is some(town) {
+    if not send([town], with_receipts) { return }
+  }
 }
 
 // Returns false if there's no room for these towns.
-fn send(towns: [TownId]) -> Bool {
-  (next, rest) = @outbox.sent(towns, @saved.progress)
+fn send(towns: [TownId], with_receipts: Bool) -> Bool {
+  sending = @outbox.send(towns, @saved.progress, Clock.now().ms(), with_receipts)
 
   // This also sets aside a save that's damaged, and tells the player if it fails.
-  @slot.set(next)
+  @slot.set(sending.save)
   if @slot.has_failed { return false }
-  @saved = Saved { text: stored_text(), progress: next }
-  @outbox = rest
+  @saved = Saved { text: stored_text(), progress: sending.save }
+  @outbox = sending.outbox
   true
 }
 

@@ -108,7 +108,7 @@ fn follow_other_tab() {
 // There may be room again for what this tab couldn't save, or damage to mend.
 fn catch_up() {
   follow_other_tab()
-  saving.save_plans(@town, @current)
+  saving.save_plans(@town, @current, is_by_player: true)
   saving.save_moves()
 }
 

@@ -72,7 +72,7 @@ test "a town that a link opened is still there after a look at another level, on
   expect town_shown(tab) == expected
 }
 
-test "a plan that the first version saved still opens, and is saved in the same form, with its place" {
+test "a plan that the first version saved still opens, and is saved in the same form, with its place and a receipt" {
   save = `{"visits":[{"town":{"level":"hamlet","number":1},"ranges":[`
     + `{"low":2,"high":4},{"low":5,"high":5},{"low":1,"high":1},`
     + `{"low":1,"high":2},{"low":5,"high":5},{"low":3,"high":5},`
@@ -85,11 +85,14 @@ test "a plan that the first version saved still opens, and is saved in the same 
   build(tab, "A1=4")
   written = tab.stored(:unsent, "progress") else ""
   moved_at = json.parse(written).at("places").item(0).at("moved_at_ms").int()
+  sender = json.parse(written).at("receipts").item(0).item(0).int()
   expect written
     == `{"places":[{"town":{"level":"hamlet","number":1},"moved_at_ms":`
       + "{moved_at}"
       + "}],"
-      + save[1..].replace(`"low":2`, `"low":4`)
+      + save[1..save.size - 1].replace(`"low":2`, `"low":4`)
+      + `,"receipts":[[`
+      + "{sender},{moved_at}]]\}"
 }
 
 test "every town that the first version saved is carried over once, and its save is left alone" {

@@ -109,3 +109,52 @@ test "a tab puts back its moves if another overwrites them, even ones that left 
   tab.reload()
   expect tab.is_enabled("Undo") and tab.is_enabled("Redo") == is_undone
 }
+
+test "a waiting tab that saves over what it hasn't seen costs no tab a plan, an Undo or a hint" {
+  set_time_limit(3m)
+  (player, waiter) = (open_town("hamlet-2"), open_town("hamlet-2"))
+  build(player, "A1=5")
+  waiter.set_storage_full(true)
+  for label in ["Hint", "Next number"] { waiter.click(label) }
+  build(waiter, "B1=5")
+
+  // The waiter's save is kept back, to land after the player's.
+  keys = ["progress", "moves"]
+  before = keys.map(it => player.stored(:unsent, it))
+  waiter.set_storage_full(false)
+  waiter.click("Previous number")
+  late = keys.map(it => player.stored(:unsent, it))
+  waiter.close()
+  for index, key in keys { player.store(:unsent, key, before[index]) }
+  player.click("Hint")
+  build(player, "B1=5 A2=3 A3=3 B3=1 C3=1")
+  for index, key in keys { player.store(:unsent, key, late[index]) }
+
+  player.reload()
+  expect player.is_visible("First restored with 2 hints") and player.is_enabled("Undo")
+  player.click("Next number")
+  expect height(player, "B1") == "5" and player.is_enabled("Undo")
+}
+
+test "a move undoes no move that another tab has saved, though it hasn't yet been heard of" {
+  tab = open_town("hamlet-2")
+  build(tab, "A1=5")
+  save = tab.stored(:unsent, "progress") else ""
+  theirs = save.replace(`5,"high":5},{"low":1`, `5,"high":5},{"low":4`)
+  tab.store(:unsent, "progress", theirs, is_heard: false)
+  build(tab, "A2=3")
+  tab.reload()
+  expect heights(tab).starts_with("5 4–5 3 3 ")
+}
+
+test "a plan that takes no more room is saved when there's none to spare" {
+  set_time_limit(2m)
+  tab = open_town("hamlet-2")
+  build(tab, "A1=5")
+  tab.reload()
+  leave_room(tab, 0)
+  build(tab, "B1=2")
+  expect is_warning(tab)
+  tab.reload()
+  expect heights(tab).starts_with("5 2 ")
+}

@@ -1,26 +1,74 @@
 // What one tab has played, on its way to the save. Each town goes by itself if it has to.
+//
+// A browser has no lock on the save, so a tab may overwrite what another has just stored. A tab
+// therefore leaves a receipt with its changes, and holds on to them for a while. They wait again if
+// the receipt goes missing.
 import json
 import ./game { Game }
 import ./level { TownId }
 import ./places { Move, Place }
-import ./progress { Draft, Progress }
+import ./progress { Draft, Progress, Receipt }
 
-// `move` is none if the town has only had hints.
-data Change { draft: Draft, move: Move? }
+const held_ms = 60_000
+
+// A receipt has to outlast the changes that it's for, or they'd be saved twice.
+const receipt_ms = 2 * held_ms
+
+// The first and the latest time that a change was stored.
+data Sent { first_ms: Int, last_ms: Int }
+
+// A tab has a sender for each town. `move` is none if there were only hints.
+data Change { sender: Int, draft: Draft, move: Move?, sent: Sent? = none }
+
+fn has_receipt(saved: Progress, sender: Int, since_ms: Int) -> Bool {
+  (saved.receipts else []).any(it => it.0 == sender and it.1 >= since_ms)
+}
+
+// A receipt covers all that its sender had sent by then.
+fn Change.is_in(self, saved: Progress) -> Bool {
+  @sent is some(sent) and has_receipt(saved, @sender, sent.first_ms)
+}
+
+fn Change.is_settled(self, saved: Progress, now_ms: Int) -> Bool {
+  @is_in(saved) and @sent is some(sent) and sent.last_ms < now_ms - held_ms
+}
 
 // The changes are in the order of their moves.
-pub type Outbox { changes: List<Change> }
+pub type Outbox { changes: List<Change>, next_sender: Int, sent_ms: Int }
 
-pub fn Outbox.new() -> Outbox { Outbox { changes: [] } }
+// No two tabs' senders should be near each other.
+pub fn Outbox.new(first_sender: Int) -> Outbox {
+  Outbox { changes: [], next_sender: first_sender, sent_ms: 0 }
+}
 
 fn with_changes(saved: Progress, changes: [Change]) -> Progress {
   saved.with_drafts(changes.map(it => it.draft)).with_moves(changes.filter_map(it => it.move))
 }
 
-// The player's progress, as this tab knows it.
-pub fn Outbox.over(self, saved: Progress) -> Progress { with_changes(saved, @changes) }
+fn Outbox.waiting(self, saved: Progress) -> List<Change> {
+  @changes.filter(it => not it.is_in(saved))
+}
 
-pub fn Outbox.waiting_towns(self) -> List<TownId> { @changes.map(it => it.draft.town) }
+// The player's progress, as this tab knows it.
+pub fn Outbox.over(self, saved: Progress) -> Progress { with_changes(saved, @waiting(saved)) }
+
+pub fn Outbox.waiting_towns(self, saved: Progress) -> List<TownId> {
+  var towns = List<TownId>()
+  for change in @waiting(saved) {
+    if not towns.has(change.draft.town) { towns.push(change.draft.town) }
+  }
+
+  towns
+}
+
+// The save without its other towns, which may be thousands.
+fn narrowed(saved: Progress, town: TownId) -> Progress {
+  Progress {
+    saved_places: saved.places(),
+    visits: saved.visits.filter(it => it.town == town),
+    receipts: saved.receipts,
+  }
+}
 
 // `moved_at_ms` is given for a move, which makes the town its size's place.
 pub fn Outbox.add(
@@ -31,10 +79,15 @@ pub fn Outbox.add(
   is_hint: Bool = false,
   moved_at_ms: Int? = none,
 ) {
-  position = @changes.find_where(it => it.draft.town == town)
-  waiting = position.map(it => copy @changes[it])
-  draft = Draft(town, game, saved, waiting: waiting?.draft, is_hint: is_hint)
-  move = moved_at_ms.map(it => @next_move(town, saved, it))
+  // A change that has been sent may yet turn up in the save, so only one that hasn't is replaced.
+  known = narrowed(saved, town)
+  overwritten = @waiting(known).filter(it => it.draft.town == town and it.sent is not none)
+  position = @changes.find_where(it => it.draft.town == town and it.sent is none)
+  earlier = position.map(it => copy @changes[it].draft)
+  draft = Draft(town, game, with_changes(known, overwritten), waiting: earlier, is_hint: is_hint)
+  move = moved_at_ms.map(it => @next_move(town, known, it))
+  sender = @changes.first_where(it => it.draft.town == town)?.sender else @next_sender
+  if sender == @next_sender { @next_sender += 1 }
   if position is some(index) {
     if move is none {
       @changes[index].draft = draft
@@ -44,33 +97,80 @@ pub fn Outbox.add(
     _ = @changes.remove(index)
   }
 
-  @changes.push(Change { draft, move })
+  @changes.push(Change { sender, draft, move })
 }
 
 // A move may be saved ahead of this tab's earlier ones, so it's dated after them whatever the clock
 // says.
 fn Outbox.next_move(self, town: TownId, saved: Progress, now_ms: Int) -> Move {
-  latest = @changes.filter_map(it => it.move?.place.moved_at_ms).max()
+  latest = @waiting(saved).filter_map(it => it.move?.place.moved_at_ms).max()
   moved_at_ms = max(now_ms, latest.map(it => it + 1) else now_ms)
   Move { place: Place { town, moved_at_ms }, seen: @over(saved).places() }
 }
 
-// Returns the save with these towns' changes, and the outbox as it will be once that's stored.
-pub fn Outbox.sent(self, towns: [TownId], saved: Progress) -> (Progress, Outbox) {
-  (
-    with_changes(saved, @changes.filter(it => towns.has(it.draft.town))),
-    Outbox { changes: @changes.filter(it => not towns.has(it.draft.town)) },
-  )
+// A save to store, and the outbox as it will be once that has worked.
+pub data Sending { save: Progress, outbox: Outbox }
+
+// Without receipts, the towns' changes take a little less room, and are forgotten at once.
+pub fn Outbox.send(
+  self,
+  towns: [TownId],
+  saved: Progress,
+  now_ms: Int,
+  with_receipts: Bool,
+) -> Sending {
+  sent_ms = max(now_ms, @sent_ms + 1)
+  going = @waiting(saved).filter(it => towns.has(it.draft.town))
+  var receipts = saved.receipts.map(all => all.filter(it => it.1 >= now_ms - receipt_ms))
+  var changes = @changes.filter(it => not it.is_settled(saved, now_ms))
+  if with_receipts {
+    receipts = signed(receipts else [], going, sent_ms)
+    for edit change in changes {
+      if towns.has(change.draft.town) and not change.is_in(saved) {
+        change.sent = Sent { first_ms: change.sent?.first_ms else sent_ms, last_ms: sent_ms }
+      }
+    }
+  } else {
+    changes.retain(it => not towns.has(it.draft.town))
+  }
+
+  Sending {
+    save: Progress { ..with_changes(saved, going), receipts },
+    outbox: Outbox { changes, next_sender: @next_sender, sent_ms },
+  }
+}
+
+fn signed(take receipts: List<Receipt>, changes: [Change], sent_ms: Int) -> List<Receipt> {
+  for change in changes {
+    receipts.retain(it => it.0 != change.sender)
+    receipts.push((change.sender, sent_ms))
+  }
+
+  receipts
 }
 
 // The waiting town that would add least to the save. If that doesn't fit, none does.
-pub fn Outbox.smallest_town(self, saved: Progress) -> TownId? {
-  @waiting_towns().min_by(town => {
-    before = Progress {
-      saved_places: saved.places(),
-      visits: saved.visits.filter(it => it.town == town),
-    }
-
-    json.encode(@sent([town], before).0).size - json.encode(before).size
+pub fn Outbox.smallest_town(self, saved: Progress, now_ms: Int, with_receipts: Bool) -> TownId? {
+  @waiting_towns(saved).min_by(town => {
+    before = narrowed(saved, town)
+    json.encode(@send([town], before, now_ms, with_receipts).save).size - json.encode(before).size
   })
+}
+
+// Call this when the save has been changed from outside.
+pub fn Outbox.follow(edit self, before: Progress, after: Progress, now_ms: Int) {
+  // A save that has no list of receipts was cleared or damaged, and wasn't overwritten by a tab.
+  if after.receipts is none {
+    @changes.retain(it => not it.is_in(before))
+    return
+  }
+
+  @changes.retain(it => not it.is_settled(before, now_ms))
+
+  // Hints that were overwritten will be sent again by the tab that asked for them.
+  if (before.receipts else []).any(
+    it => it.1 >= now_ms - held_ms and not has_receipt(after, it.0, it.1)
+  ) {
+    for edit change in @changes { change.draft.forget_others_hints() }
+  }
 }

@@ -28,9 +28,18 @@ spec fn is_no_less(after: Aid, before: Aid) -> Bool {
 pub data Visit { town: TownId, ranges: List<Range>, was_won: Bool, aid: Aid? = none }
 Visit is Json
 
-// Each town has one visit at most, and the one that was saved last comes last. `saved_places` is
-// none in an older save.
-pub data Progress { saved_places: List<Place>? = none, visits: List<Visit> = [] }
+// A sender, and the time up to which its changes are in the save. outbox.stet says what they're
+// for.
+pub type Receipt = (Int, Int)
+
+// Each town has one visit at most, and the one that was saved last comes last. `saved_places` and
+// `receipts` are none in an older save.
+pub data Progress {
+  saved_places: List<Place>? = none,
+  visits: List<Visit> = [],
+  receipts: List<Receipt>? = none,
+}
+
 pub Progress is Json { saved_places as "places" }
 
 // What could be read of a save. `progress` is none if that's nothing.
@@ -214,6 +223,11 @@ fn Draft.aid_with(self, saved: Progress) -> Aid {
     // This includes a move that an older version of the page has saved since.
     else => :uncounted
   }
+}
+
+// A win keeps the count that it was made with, since no hint is added after it.
+pub fn Draft.forget_others_hints(edit self) {
+  if @aid is :hints(_) and not @was_won { @aid = :hints(@new_hints) }
 }
 
 fn Draft.is_overtaken(self, saved: [Range]) -> Bool {

@@ -1,0 +1,122 @@
+// Three tabs play three towns, and each reads a copy of the save that lags as much as it likes.
+import random
+import ./generator { generate }
+import ./helpers { plot }
+import ./plan { exactly }
+
+// The towns share this puzzle, in which the top row's first two plots and A2 are free.
+const fresh: Game = Game(generate(hamlet(0)))
+const own_plots: List<Text> = ["A1", "B1", "A2"]
+
+fn hamlet(index: Int) -> TownId { TownId { level: :hamlet, number: index + 1 } }
+
+// `heard` is the position of the write that this tab last saw.
+data Tab { outbox: Outbox, heard: Size = 0 }
+
+// The last write is the one that's stored.
+data Browser {
+  tabs: List<Tab>,
+  writes: List<Progress> = [Progress {}],
+  room: Int = 0,
+  now_ms: Int = 0,
+}
+
+fn Browser.seen_by(self, tab: Size) -> Progress { @writes[@tabs[tab].heard] }
+
+fn Browser.game(self, tab: Size, town: TownId) -> Game {
+  Game.resumed(fresh.puzzle, @tabs[tab].outbox.over(@seen_by(tab)).ranges_of(town))
+}
+
+fn Browser.save(edit self, tab: Size) {
+  while @tabs[tab].outbox.smallest_town(@seen_by(tab), @now_ms, true) is some(town) {
+    sending = @tabs[tab].outbox.send([town], @seen_by(tab), @now_ms, true)
+    if json.encode(sending.save).size > @room { return }
+    @tabs[tab] = Tab { outbox: sending.outbox, heard: @writes.size }
+    @writes.push(sending.save)
+  }
+}
+
+fn Browser.hear(edit self, tab: Size, count: Size) {
+  before = @seen_by(tab)
+  @tabs[tab].heard = min(@tabs[tab].heard + count, @writes.size - 1)
+  after = @seen_by(tab)
+  if after != before { @tabs[tab].outbox.follow(before, after, @now_ms) }
+  @save(tab)
+}
+
+fn Browser.settle(edit self, edit rng: random.Rng) {
+  limit = @writes.size + 1000
+  while @tabs.any(it => it.heard < @writes.size - 1) {
+    @hear(rng.below(3), 1 + rng.below(3))
+    expect @writes.size < limit
+  }
+}
+
+test "however tabs overwrite each other as the room changes, each move and hint is saved once" (
+  seed: u32,
+) {
+  var rng = random.new(seed)
+  var browser = Browser { tabs: List.filled_by(3, it => Tab { outbox: Outbox(1000 * it) }) }
+  var plans = List.filled(3, fresh), hints = [0, 0, 0], latest: TownId? = none
+  for _ in 0..30 {
+    (tab, index) = (rng.below(3), rng.below(3))
+    (town, saved) = (hamlet(index), browser.seen_by(tab))
+    var game = browser.game(tab, town)
+    browser.now_ms += 10
+    match rng.below(10) {
+      0..=2 => {
+        range = exactly(1 + rng.below(5))
+        game.set(plot(own_plots[tab]), range)
+        plans[index].set(plot(own_plots[tab]), range)
+        latest = town
+        browser.tabs[tab].outbox.add(town, game, saved, moved_at_ms: browser.now_ms)
+        browser.save(tab)
+      }
+      3..=5 => {
+        hints[index] += 1
+        browser.tabs[tab].outbox.add(town, game, saved, is_hint: true)
+        browser.save(tab)
+      }
+      6 | 7 => browser.hear(tab, 1 + rng.below(3))
+      8 => browser.room = rng.below(1500)
+      else => {
+        browser.settle(edit rng)
+        browser.now_ms += rng.below(3 * held_ms)
+      }
+    }
+  }
+
+  browser.room = 9999
+  for tab in 0..3 { browser.save(tab) }
+  browser.settle(edit rng)
+  saved = browser.seen_by(0)
+  for index, plan in plans {
+    expect Game.resumed(fresh.puzzle, saved.ranges_of(hamlet(index))).ranges() == plan.ranges()
+    expect (saved.aid_of(hamlet(index)) else :hints(0)) == :hints(hints[index])
+  }
+
+  expect saved.latest() == (latest else hamlet(0))
+}
+
+fn after_a_hint(edit outbox: Outbox, index: Int, saved: Progress, now_ms: Int) -> Progress {
+  outbox.add(hamlet(index), fresh, saved, is_hint: true)
+  sending = outbox.send([hamlet(index)], saved, now_ms, true)
+  outbox = sending.outbox
+  sending.save
+}
+
+test "neither receipts nor changes pile up" {
+  var outbox = Outbox(1), saved = Progress {}
+  for step in 0..100 {
+    saved = after_a_hint(edit outbox, step / 2, saved, 10_000 * step)
+  }
+
+  expect saved.receipts?.size == 7 and outbox.changes.size == 7
+}
+
+test "what has been saved isn't sent again to a save that was cleared" {
+  var outbox = Outbox(1)
+  saved = after_a_hint(edit outbox, 0, Progress {}, 5)
+  outbox.follow(saved, Progress {}, 6)
+  expect outbox.waiting_towns(Progress {}).is_empty()
+}
