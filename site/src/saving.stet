@@ -69,11 +69,9 @@ pub fn note_hint(town: TownId, game: Game) {
   @outbox.add(town, game, @saved.progress, is_hint: true)
 }
 
-// Saves whatever fits, and mends damage. It adds no town that's only being looked at.
+// Saves whatever fits, and mends damage.
 pub fn save_plans(town: TownId, game: Game, is_by_player: Bool = false) {
-  // Two tabs' moves can make a win between them, which neither has saved.
-  is_new_win = game.is_won() and not @progress.has_won(town)
-  if is_new_win or @waiting_towns.has(town) { @outbox.add(town, game, @saved.progress) }
+  @outbox.refresh(town, game, @saved.progress)
   if @waiting_towns.is_empty() and not @saved.is_damaged and not @slot.has_failed { return }
   if replace(edit @saved.is_damaged, false) {
     toasts.show("Some saved progress couldn't be read.", kind: :warning, duration: 0s)

@@ -100,6 +100,17 @@ pub fn Outbox.add(
   @changes.push(Change { sender, draft, move })
 }
 
+// Brings the open town up to date with other tabs' moves. It adds no town that's only looked at.
+pub fn Outbox.refresh(edit self, town: TownId, game: Game, saved: Progress) {
+  // Two tabs' moves can make a win between them, which neither has saved.
+  is_new_win = game.is_won() and not @over(narrowed(saved, town)).has_won(town)
+
+  // What was overwritten goes again as it is, or tabs would keep giving each other more to lose.
+  if is_new_win or @changes.any(it => it.draft.town == town and it.sent is none) {
+    @add(town, game, saved)
+  }
+}
+
 // A move may be saved ahead of this tab's earlier ones, so it's dated after them whatever the clock
 // says.
 fn Outbox.next_move(self, town: TownId, saved: Progress, now_ms: Int) -> Move {

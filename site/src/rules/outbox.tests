@@ -1,4 +1,4 @@
-// Three tabs play three towns, and each reads a copy of the save that lags as much as it likes.
+// Tabs at play, each of which reads a copy of the save that lags as much as it likes.
 import random
 import ./generator { generate }
 import ./helpers { plot }
@@ -41,13 +41,15 @@ fn Browser.hear(edit self, tab: Size, count: Size) {
   @tabs[tab].heard = min(@tabs[tab].heard + count, @writes.size - 1)
   after = @seen_by(tab)
   if after != before { @tabs[tab].outbox.follow(before, after, @now_ms) }
+  open = @game(tab, hamlet(tab))
+  @tabs[tab].outbox.refresh(hamlet(tab), open, after)
   @save(tab)
 }
 
 fn Browser.settle(edit self, edit rng: random.Rng) {
-  limit = @writes.size + 1000
+  limit = @writes.size + 10 * @tabs.size * @tabs.size
   while @tabs.any(it => it.heard < @writes.size - 1) {
-    @hear(rng.below(3), 1 + rng.below(3))
+    @hear(rng.below(@tabs.size), 1 + rng.below(3))
     expect @writes.size < limit
   }
 }
@@ -96,6 +98,24 @@ test "however tabs overwrite each other as the room changes, each move and hint 
   }
 
   expect saved.latest() == (latest else hamlet(0))
+}
+
+test "a crowd of tabs that all save at once soon has every town saved" {
+  count = 24
+  var browser = Browser {
+    tabs: List.filled_by(count, it => Tab { outbox: Outbox(1000 * it) }),
+    room: 99_999,
+  }
+
+  for tab in 0..count {
+    browser.tabs[tab].outbox.add(hamlet(tab), fresh, Progress {}, is_hint: true)
+    browser.save(tab)
+  }
+
+  var rng = random.new(each(0..3))
+  browser.settle(edit rng)
+  expect browser.seen_by(0).visits.count(it => it.aid == :hints(1)) == count
+  expect browser.tabs.all(it => it.outbox.changes.size == 1)
 }
 
 fn after_a_hint(edit outbox: Outbox, index: Int, saved: Progress, now_ms: Int) -> Progress {
