@@ -33,8 +33,15 @@ fn Change.is_settled(self, saved: Progress, now_ms: Int) -> Bool {
   @is_in(saved) and @sent is some(sent) and sent.last_ms < now_ms - held_ms
 }
 
+fn Change.sent_at(self, last_ms: Int) -> Change {
+  Change { ..self, sent: Sent { first_ms: @sent?.first_ms else last_ms, last_ms } }
+}
+
 // The changes are in the order of their moves.
 pub type Outbox { changes: List<Change>, next_sender: Int, sent_ms: Int }
+  claim every change in @changes {
+    if change.sent is some(sent) { sent.first_ms <= @sent_ms }
+  }
 
 // No two tabs' senders should be near each other.
 pub fn Outbox.new(first_sender: Int) -> Outbox {
@@ -130,17 +137,53 @@ pub fn Outbox.send(
   now_ms: Int,
   with_receipts: Bool,
 ) -> Sending {
+  // Whatever is waiting, sending some towns costs no other its plan, its win or its count.
+  claim every town: TownId {
+    towns.has(town)
+      or (result.save.ranges_of(town) == saved.ranges_of(town)
+        and result.save.has_won(town) == saved.has_won(town)
+        and result.save.aid_of(town) == saved.aid_of(town))
+  }
+
+  // The other towns go on waiting.
+  claim every change in @waiting(saved) {
+    towns.has(change.draft.town) or result.outbox.changes.has(change)
+  }
+
+  // No saved win is lost, and each of these towns' wins arrives.
+  claim every town: TownId {
+    if saved.has_won(town) { result.save.has_won(town) }
+  }
+
+  claim every change in @waiting(saved) {
+    if towns.has(change.draft.town) and change.draft.was_won {
+      result.save.has_won(change.draft.town)
+    }
+  }
+
+  // What's sent is held on to, and counts as saved for as long as the new save stands.
+  claim every change in @waiting(saved) {
+    if with_receipts and towns.has(change.draft.town) {
+      result.outbox.changes.any(it => it.draft == change.draft and it.is_in(result.save))
+    }
+  }
+
+  // No other tab loses a receipt that it still needs.
+  claim every receipt in saved.receipts else [] {
+    if receipt.1 >= now_ms - held_ms and not @changes.any(it => it.sender == receipt.0) {
+      has_receipt(result.save, receipt.0, receipt.1)
+    }
+  }
+
   sent_ms = max(now_ms, @sent_ms + 1)
   going = @waiting(saved).filter(it => towns.has(it.draft.town))
   var receipts = saved.receipts.map(all => all.filter(it => it.1 >= now_ms - receipt_ms))
   var changes = @changes.filter(it => not it.is_settled(saved, now_ms))
   if with_receipts {
     receipts = signed(receipts else [], going, sent_ms)
-    for edit change in changes {
-      if towns.has(change.draft.town) and not change.is_in(saved) {
-        change.sent = Sent { first_ms: change.sent?.first_ms else sent_ms, last_ms: sent_ms }
-      }
-    }
+    changes = changes.map(it => {
+      if towns.has(it.draft.town) and not it.is_in(saved) { it.sent_at(sent_ms) } else { it }
+    })
   } else {
     changes.retain(it => not towns.has(it.draft.town))
   }
@@ -151,13 +194,18 @@ pub fn Outbox.send(
   }
 }
 
-fn signed(take receipts: List<Receipt>, changes: [Change], sent_ms: Int) -> List<Receipt> {
-  for change in changes {
-    receipts.retain(it => it.0 != change.sender)
-    receipts.push((change.sender, sent_ms))
+fn signed(receipts: [Receipt], changes: [Change], sent_ms: Int) -> List<Receipt> {
+  claim every change in changes { result.has((change.sender, sent_ms)) }
+  claim every receipt in receipts {
+    changes.any(it => it.sender == receipt.0) or result.has(receipt)
   }
 
-  receipts
+  var all = receipts.filter(receipt => not changes.any(it => it.sender == receipt.0))
+  for change in changes {
+    if not all.has((change.sender, sent_ms)) { all.push((change.sender, sent_ms)) }
+  }
+
+  all
 }
 
 // The waiting town that would add least to the save. If that doesn't fit, none does.
@@ -170,6 +218,19 @@ pub fn Outbox.smallest_town(self, saved: Progress, now_ms: Int, with_receipts: B
 
 // Call this when the save has been changed from outside.
 pub fn Outbox.follow(edit self, before: Progress, after: Progress, now_ms: Int) {
+  // A tab holds on to what was waiting, and to what it has lately sent if a tab made the new save.
+  claim every change in old @changes {
+    is_recent = change.sent is some(sent) and sent.last_ms >= now_ms - held_ms
+    if not change.is_in(before) or (is_recent and after.receipts is not none) {
+      @changes.any(
+        it => it.sender == change.sender
+          and it.sent == change.sent
+          and it.move == change.move
+          and it.draft == (Draft { ..change.draft, aid: it.draft.aid })
+      )
+    }
+  }
+
   // A save that has no list of receipts was cleared or damaged, and wasn't overwritten by a tab.
   if after.receipts is none {
     @changes.retain(it => not it.is_in(before))
