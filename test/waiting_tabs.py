@@ -2,7 +2,8 @@
 """Has tabs wait for room in a real Chromium, where each reads a copy of storage that may be stale.
 
 A page test's tabs take turns, so they can't overwrite each other. To run each case 20 times, from
-the project's top: `stet build && SITE=site/tmp/site test/waiting_tabs.py 20`.
+the project's top: `stet build && SITE=site/tmp/site test/waiting_tabs.py 20`. TABS sets the size of
+the crowd.
 """
 import json
 import os

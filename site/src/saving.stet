@@ -30,6 +30,7 @@ var outbox = Outbox(100_000_000 + Random.below(800_000_000))
 // This tab's lines of the shelf. It keeps them once they're saved, to put back any that another tab
 // overwrites.
 var own_lines = List<(TownId, Text)>()
+
 live waiting_towns = @outbox.waiting_towns(@saved.progress)
 pub live progress = @outbox.over(@saved.progress)
 
