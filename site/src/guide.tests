@@ -60,6 +60,13 @@ test "a hint turns to its mark, and changes nothing until it's followed" {
   expect tab.is_visible("The town stands again") and not tab.is_visible("Hint")
 }
 
+test "a win in the last town offers no next one" {
+  tab = open_town("hamlet-9999")
+  build(tab, "A1=3 B1=1 C1=5 B2=4 C2=4 B3=2 C3=1")
+  expect tab.texts(css(".message h3")) == ["The town stands again"]
+  expect offers(tab) == ["Play the day"]
+}
+
 test "a broken mark is reported, and a hint offers to erase the mistake" {
   tab = open_tab("/")
   build(tab, "C2=2")

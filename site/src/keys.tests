@@ -1,6 +1,6 @@
 import random
 import test_tabs { BrowserTab, css, open_tab, role, wait }
-import ./playing { cell, heights }
+import ./playing { build, cell, height, heights, open_town }
 
 with test_tabs
 
@@ -15,6 +15,15 @@ test "the game can be played by keys alone, from the moment that it opens" {
   expect heights(tab) == "1–5 1–5 1 1–5 5 1–5 2–4 3 1–5"
   tab.press("ctrl+z")
   expect heights(tab) == "1–5 1–5 1 1 5 1–5 2–4 3 1–5"
+}
+
+test "Ctrl+Shift+Z redoes what Ctrl+Z undid" {
+  tab = open_town("hamlet-2")
+  build(tab, "A1=3 A1=4")
+  tab.press("ctrl+z")
+  expect height(tab, "A1") == "3"
+  tab.press("ctrl+shift+z")
+  expect height(tab, "A1") == "4" and tab.is_disabled("Redo")
 }
 
 test "a bound beyond the other one takes it along" {
@@ -74,6 +83,17 @@ test "Escape, a digit that's no height, and any other shortcut end the wait and 
   }
 
   expect tab.texts(css(".time")) == ["Noon"] and tab.is_visible("Reset the view")
+}
+
+test "a height's button ignores a waiting sign, and ends its wait" {
+  tab = open_town("hamlet-2")
+  tab.click(cell("A1"))
+  tab.press(">")
+  expect waiting(tab) == "A1: at least…"
+  tab.click("Exactly 3")
+  expect height(tab, "A1") == "3" and waiting(tab) == ""
+  tab.press("4")
+  expect height(tab, "A1") == "4"
 }
 
 test "a sign is only for the plot that it was pressed on, and does nothing on a given one" {

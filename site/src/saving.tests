@@ -1,5 +1,5 @@
 import test_tabs { BrowserTab, css, open_blank_tab, open_tab, wait }
-import ./playing { build, fresh_hamlet, heights }
+import ./playing { build, fresh_hamlet, heights, open_town, town_shown }
 
 with test_tabs
 
@@ -40,6 +40,20 @@ test "a save that can't be read at all is set aside, and that's said once" {
   tab.reload()
   expect heights(tab).starts_with("4 ") and not tab.is_visible(damage_notice)
   expect tab.stored(:unsent, "progress.unread") == "oops"
+}
+
+test "damaged receipts cost no plan, count, place or Undo, and that's said once" {
+  set_time_limit(2m)
+  tab = open_town("hamlet-2")
+  tab.click("Hint")
+  build(tab, "A1=5 B1=5 A2=3 A3=3 B3=1 C3=1")
+  save = tab.stored(:unsent, "progress") else ""
+  tab.store(:unsent, "progress", save.cut_text(`"receipts":`).0 + `"receipts":7}`, is_heard: false)
+  tab.visit("/")
+  expect town_shown(tab) == "Hamlet, 1 restored No. 2" and tab.is_enabled("Undo")
+  expect tab.is_visible("First restored with 1 hint") and tab.is_visible(damage_notice)
+  tab.reload()
+  expect tab.is_visible("First restored with 1 hint") and not tab.is_visible(damage_notice)
 }
 
 test "the notice stays until it's dismissed, and play goes on before and after" {

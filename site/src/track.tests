@@ -147,6 +147,23 @@ test "a finger drags the lower thumb after the mouse has moved the upper one" {
   expect height(tab, "C1") == "3–6"
 }
 
+test "the mouse keeps hold of a thumb though it drifts far from the line, and that's one move" {
+  set_time_limit(2m)
+  tab = open_town("city-7")
+  tab.click(cell("C1"))
+  (start, y) = spot(tab, 1)
+  tab.point_at(css(".scale"), start + lower, y)
+  tab.pointer_down()
+  for (floors, above) in [(2, 80.0), (3, 160.0), (4, 250.0)] {
+    tab.point_at(css(".scale"), spot(tab, floors).0 + lower, y - above)
+  }
+
+  tab.pointer_up()
+  expect height(tab, "C1") == "4–7"
+  tab.click("Undo")
+  expect height(tab, "C1") == "1–7" and tab.is_disabled("Undo")
+}
+
 test "whatever was used last, a thumb goes where it's dragged as far as the other, in one move" {
   set_time_limit(3m)
   tab = at_plot("C1")

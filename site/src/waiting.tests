@@ -1,6 +1,6 @@
 // Towns that wait for room, which mustn't cost any other town its plan, its win or its moves.
 import random
-import test_tabs { BrowserTab, TabStorageArea }
+import test_tabs { BrowserTab, TabStorageArea, wait }
 import ./playing { build, height, heights, make_a_move, open_town, town_shown }
 import ./rules/level { Level }
 
@@ -23,6 +23,26 @@ fn leave_room(tab: BrowserTab, characters: Int) {
 fn make_room(tab: BrowserTab) { tab.store(:local, "filler", none, is_heard: false) }
 
 fn is_warning(tab: BrowserTab) -> Bool { tab.screen().contains("couldn't be saved") }
+
+test "a dismissed warning comes back only once a save has worked and another has failed" {
+  set_time_limit(2m)
+  tab = open_town("hamlet-2")
+  tab.set_storage_full(true)
+  build(tab, "A1=5")
+  expect is_warning(tab)
+  tab.click("Dismiss")
+  wait(2s)
+  build(tab, "B1=5")
+  expect not is_warning(tab)
+
+  tab.set_storage_full(false)
+  build(tab, "A2=3")
+  expect not is_warning(tab)
+  tab.set_storage_full(true)
+  tab.click("Next number")
+  build(tab, "B1=5")
+  expect is_warning(tab)
+}
 
 // Returns a tab in which city 1 waits for room, and hamlet 2 has been won since.
 fn win_while_a_city_waits() -> BrowserTab {
