@@ -3,12 +3,8 @@ import ./paint/camera { Camera }
 import ./paint/pen { Point }
 import ./paint/pin { pins_in }
 import ./playing { build, cell, color_in, save_after }
-import ./rules/game { Game }
-import ./rules/generator { generate }
-import ./rules/grid { plots }
-import ./rules/helpers { plot }
+import ./rules/helpers { plot, won_game }
 import ./rules/level { TownId }
-import ./rules/plan { exactly }
 
 with test_tabs
 
@@ -87,8 +83,7 @@ fn open_won_city() -> BrowserTab {
 
 test "a built city shows all 12 of its morning's pins" {
   tab = open_won_city()
-  made = generate(first_city)
-  game = Game.resumed(made, plots(6).map(it => exactly(made.answer.at(it))))
+  game = won_game(first_city)
   pins = pins_in(Scene(game, plot("A1"), Pose.at_rest(game.plan, 6), Angle {}))
   expect pins.size == 12
   for it in pins {

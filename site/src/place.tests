@@ -3,7 +3,7 @@ import json
 import random
 import test_tabs { BrowserTab, wait }
 import ./playing { all_stored, build, cell, height, make_a_move, open_town, town_shown }
-import ./rules/level { TownId }
+import ./rules/helpers { hamlet, town_named }
 import ./rules/progress { Progress }
 
 with test_tabs
@@ -147,7 +147,7 @@ test "an older save opens the towns that it opened last, until there's a move" {
   set_time_limit(2m)
   var earlier = Progress {}
   for slug in ["hamlet-4", "village-3", "hamlet-2"] {
-    earlier.record(TownId.from_slug(slug) else panic("no such town"), [], false, aid: :hints(0))
+    earlier.record(town_named(slug), [], false, aid: :hints(0))
   }
 
   tab = open_town("hamlet-4")
@@ -175,7 +175,7 @@ test "looking stores nothing, whether nothing is saved or the town is in an olde
   set_time_limit(2m)
   tab = open_town("hamlet-1")
   if each(false, true) {
-    tab.store(:unsent, "progress", playing.save_after(TownId { level: :hamlet, number: 2 }, 3))
+    tab.store(:unsent, "progress", playing.save_after(hamlet(2), 3))
   }
 
   before = all_stored(tab)

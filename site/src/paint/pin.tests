@@ -1,10 +1,8 @@
 import ../rules/clue { Hour }
 import ../rules/day { time_of }
-import ../rules/game { Game }
-import ../rules/generator { generate }
-import ../rules/grid { Plot, plots }
+import ../rules/grid { Plot }
+import ../rules/helpers { won_game }
 import ../rules/level { Level, TownId }
-import ../rules/plan { exactly }
 import ./camera { Angle }
 import ./pose { Pose }
 
@@ -27,15 +25,14 @@ fn expect_clear_heads(scene: Scene, marks: Size) {
 
 test "from every side, each pin's head is on the canvas, and clear of the rest" {
   level = each(Level.hamlet, Level.village, Level.borough, Level.city)
-  made = generate(TownId { level, number: each(1..4) })
-  game = Game.resumed(made, plots(level.side).map(it => exactly(made.answer.at(it))))
+  game = won_game(TownId { level, number: each(1..4) })
   for hour in Hour.all {
     for tilt in [0.35, 0.62, 1.35] {
       for turn in 0..24 {
         angle = Angle { turn: 0.42 + 0.26 * F64(turn), tilt }
         now = Pose.at_rest(game.plan, time_of(hour))
         scene = Scene(game, Plot { column: 0, row: 0 }, now, angle)
-        expect_clear_heads(scene, made.evidence.marks_in(hour).size)
+        expect_clear_heads(scene, game.puzzle.evidence.marks_in(hour).size)
       }
     }
   }

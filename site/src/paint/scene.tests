@@ -1,12 +1,11 @@
 import ../rules/clue { Hour }
-import ../rules/generator { generate }
-import ../rules/helpers { plot }
+import ../rules/helpers { fresh_game, hamlet, plot, won_game }
 import ../rules/level { Level, TownId }
 import ../rules/plan { Range, exactly }
 
 // The first hamlet, where A3 has 5 floors and B3 is wrongly thought to have 4 or 5.
 fn towers_at(time: Time) -> List<Tower> {
-  var game = Game(generate(TownId { level: :hamlet, number: 1 }))
+  var game = fresh_game(hamlet(1))
   game.set(plot("A3"), exactly(5))
   game.set(plot("B3"), Range { low: 4, high: 5 })
   shown = Scene(game, plot("A1"), Pose.at_rest(game.plan, time), Angle {})
@@ -29,15 +28,11 @@ test "a tower has its range, and the shadow of its neighbor" {
 }
 
 test "at each sketch's time, a finished model has the light that the sketch marks" {
-  made = generate(TownId {
-    level: each(Level.hamlet, Level.village, Level.borough, Level.city),
-    number: 1,
-  })
-
-  game = Game.resumed(made, plots(made.answer.side).map(it => exactly(made.answer.at(it))))
+  level = each(Level.hamlet, Level.village, Level.borough, Level.city)
+  game = won_game(TownId { level, number: 1 })
   for hour in Hour.all {
     shown = Scene(game, plot("A1"), Pose.at_rest(game.plan, day.time_of(hour)), Angle {})
-    for mark in made.evidence.marks_in(hour) {
+    for mark in game.puzzle.evidence.marks_in(hour) {
       expect shown.towers.any(
         it => it.plot == mark.roof
           and it.light == mark.light

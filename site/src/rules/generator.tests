@@ -1,10 +1,10 @@
-import ./helpers { town_of }
+import ./helpers { hamlet, town_of }
 import ./level { Number }
 
 // Saved plans and shared links name a town by its number alone, so these mustn't change by
 // accident.
 test "a number always gives the same town" {
-  expect generate(TownId { level: :hamlet, number: 1 }).answer == town_of("451 154 532")
+  expect generate(hamlet(1)).answer == town_of("451 154 532")
   expect generate(TownId { level: :village, number: 2 }).answer == town_of("3154 5622 6645 6412")
 }
 

@@ -1,12 +1,5 @@
-import ./generator { generate }
-import ./helpers { plot }
-import ./level { TownId }
+import ./helpers { fresh_game, hamlet, plot }
 import ./plan { exactly }
-
-// Its answer is 451 154 532, where C1 and B2 are given.
-fn first_hamlet() -> History {
-  History(Game(generate(TownId { level: :hamlet, number: 1 })))
-}
 
 // Settles some towers, as in "A1=4 B1=5".
 fn build(edit history: History, towers: Str) {
@@ -22,7 +15,7 @@ fn top_row(history: History) -> Text {
 }
 
 test "a move takes the place of those that were undone" {
-  var history = first_hamlet()
+  var history = History(fresh_game(hamlet(1)))
   build(edit history, "A1=2 B1=3 A1=4")
   expect history.undo() and history.undo() and top_row(history) == "2 1–5 1"
   expect history.redo() and top_row(history) == "2 3 1"
@@ -32,7 +25,7 @@ test "a move takes the place of those that were undone" {
 }
 
 test "the latest 1,000 moves can be undone and redone" {
-  var history = first_hamlet()
+  var history = History(fresh_game(hamlet(1)))
   build(edit history, "B1=2 B1=3 " + "A1=2 A1=4 ".repeat(500))
   for _ in 0..1000 { expect history.undo() }
   expect not history.undo() and top_row(history) == "1–5 3 1"
@@ -47,7 +40,7 @@ test "going back stops at the latest sound plan, and names the move that left it
     ("B1=5 C3=1 A1=2 C3=2", 3, "1–5 5 1", "C3"),
   )
 
-  var history = first_hamlet()
+  var history = History(fresh_game(hamlet(1)))
   build(edit history, towers)
   before = history
   expect history.moves_astray() == count
@@ -58,7 +51,7 @@ test "going back stops at the latest sound plan, and names the move that left it
 }
 
 test "going back doesn't look among the moves that were undone" {
-  var history = first_hamlet()
+  var history = History(fresh_game(hamlet(1)))
   build(edit history, "A1=2")
   history = History(history.current())
   build(edit history, "B1=5 A1=4")

@@ -1,15 +1,12 @@
 import random
-import ./generator { generate }
 import ./grid { Plot }
-import ./helpers { plot }
+import ./helpers { fresh_game, hamlet, plot }
 import ./plan { exactly }
 
 type Step = set(Plot, Range) | start_over | undo | redo
 
-fn hamlet(number: Int) -> TownId { TownId { level: :hamlet, number } }
-
 fn played(town: TownId, steps: [Step]) -> History {
-  var history = History(Game(generate(town)))
+  var history = History(fresh_game(town))
   for step in steps {
     var next = history.current()
     match step {

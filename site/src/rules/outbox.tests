@@ -1,14 +1,11 @@
 // Tabs at play, each of which reads a copy of the save that lags as much as it likes.
 import random
-import ./generator { generate }
-import ./helpers { plot }
+import ./helpers { fresh_game, hamlet, plot }
 import ./plan { exactly }
 
 // The towns share this puzzle, in which the top row's first two plots and A2 are free.
-const fresh: Game = Game(generate(hamlet(0)))
+const fresh: Game = fresh_game(hamlet(1))
 const own_plots: List<Text> = ["A1", "B1", "A2"]
-
-fn hamlet(index: Int) -> TownId { TownId { level: :hamlet, number: index + 1 } }
 
 // `heard` is the position of the write that this tab last saw.
 data Tab { outbox: Outbox, heard: Size = 0 }
@@ -41,8 +38,8 @@ fn Browser.hear(edit self, tab: Size, count: Size) {
   @tabs[tab].heard = min(@tabs[tab].heard + count, @writes.size - 1)
   after = @seen_by(tab)
   if after != before { @tabs[tab].outbox.follow(before, after, @now_ms) }
-  open = @game(tab, hamlet(tab))
-  @tabs[tab].outbox.refresh(hamlet(tab), open, after)
+  open = @game(tab, hamlet(tab + 1))
+  @tabs[tab].outbox.refresh(hamlet(tab + 1), open, after)
   @save(tab)
 }
 
@@ -62,7 +59,7 @@ test "however tabs overwrite each other as the room changes, each move and hint 
   var plans = List.filled(3, fresh), hints = [0, 0, 0], latest: TownId? = none
   for _ in 0..30 {
     (tab, index) = (rng.below(3), rng.below(3))
-    (town, saved) = (hamlet(index), browser.seen_by(tab))
+    (town, saved) = (hamlet(index + 1), browser.seen_by(tab))
     var game = browser.game(tab, town)
     browser.now_ms += 10
     match rng.below(10) {
@@ -93,11 +90,11 @@ test "however tabs overwrite each other as the room changes, each move and hint 
   browser.settle(edit rng)
   saved = browser.seen_by(0)
   for index, plan in plans {
-    expect Game.resumed(fresh.puzzle, saved.ranges_of(hamlet(index))).ranges() == plan.ranges()
-    expect (saved.aid_of(hamlet(index)) else :hints(0)) == :hints(hints[index])
+    expect Game.resumed(fresh.puzzle, saved.ranges_of(hamlet(index + 1))).ranges() == plan.ranges()
+    expect (saved.aid_of(hamlet(index + 1)) else :hints(0)) == :hints(hints[index])
   }
 
-  expect saved.latest() == (latest else hamlet(0))
+  expect saved.latest() == (latest else hamlet(1))
 }
 
 test "a crowd of tabs that all save at once soon has every town saved" {
@@ -108,7 +105,7 @@ test "a crowd of tabs that all save at once soon has every town saved" {
   }
 
   for tab in 0..count {
-    browser.tabs[tab].outbox.add(hamlet(tab), fresh, Progress {}, is_hint: true)
+    browser.tabs[tab].outbox.add(hamlet(tab + 1), fresh, Progress {}, is_hint: true)
     browser.save(tab)
   }
 
@@ -118,9 +115,9 @@ test "a crowd of tabs that all save at once soon has every town saved" {
   expect browser.tabs.all(it => it.outbox.changes.size == 1)
 }
 
-fn after_a_hint(edit outbox: Outbox, index: Int, saved: Progress, now_ms: Int) -> Progress {
-  outbox.add(hamlet(index), fresh, saved, is_hint: true)
-  sending = outbox.send([hamlet(index)], saved, now_ms, true)
+fn after_a_hint(edit outbox: Outbox, town: TownId, saved: Progress, now_ms: Int) -> Progress {
+  outbox.add(town, fresh, saved, is_hint: true)
+  sending = outbox.send([town], saved, now_ms, true)
   outbox = sending.outbox
   sending.save
 }
@@ -128,7 +125,7 @@ fn after_a_hint(edit outbox: Outbox, index: Int, saved: Progress, now_ms: Int) -
 test "neither receipts nor changes pile up" {
   var outbox = Outbox(1), saved = Progress {}
   for step in 0..100 {
-    saved = after_a_hint(edit outbox, step / 2, saved, 10_000 * step)
+    saved = after_a_hint(edit outbox, hamlet(1 + step / 2), saved, 10_000 * step)
   }
 
   expect saved.receipts?.size == 7 and outbox.changes.size == 7
@@ -136,7 +133,7 @@ test "neither receipts nor changes pile up" {
 
 test "what has been saved isn't sent again to a save that was cleared" {
   var outbox = Outbox(1)
-  saved = after_a_hint(edit outbox, 0, Progress {}, 5)
+  saved = after_a_hint(edit outbox, hamlet(1), Progress {}, 5)
   outbox.follow(saved, Progress {}, 6)
   expect outbox.waiting_towns(Progress {}).is_empty()
 }

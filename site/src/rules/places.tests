@@ -1,6 +1,6 @@
-fn place(slug: Str, at: Int) -> Place {
-  Place { town: TownId.from_slug(slug) else panic("no such town"), moved_at_ms: at }
-}
+import ./helpers { hamlet, town_named }
+
+fn place(slug: Str, at: Int) -> Place { Place { town: town_named(slug), moved_at_ms: at } }
 
 // The latest place, and then each size's.
 fn opened(places: [Place]) -> Text {
@@ -16,7 +16,7 @@ test "whatever the clock says, each size's place is the town that was moved in l
 ) {
   var places = List<Place>()
   for it in moves { places = with_move(places, Move { place: it, seen: places }) }
-  expect latest(places) == (moves.last()?.town else TownId { level: :hamlet, number: 1 })
+  expect latest(places) == (moves.last()?.town else hamlet(1))
   for level in Level.all {
     numbers = [1] + moves.filter(it => it.town.level == level).map(it => Int(it.town.number))
     expect latest_at(places, level).number == numbers.last()

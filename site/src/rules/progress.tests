@@ -1,5 +1,4 @@
-import ./generator { generate }
-import ./helpers { plot }
+import ./helpers { fresh_game, hamlet, plot, town_named, won_game }
 import ./plan { exactly }
 
 table Scrap   | text: Str {
@@ -53,62 +52,56 @@ test "text with no town in it is damaged, and gives nothing" {
     == Reading { progress: none, is_damaged: true }
 }
 
-const hamlet = TownId { level: :hamlet, number: 1 }
-
-fn fresh_game() -> Game { Game(generate(hamlet)) }
-
-fn won_game() -> Game {
-  made = generate(hamlet)
-  Game.resumed(made, plots(3).map(it => exactly(made.answer.at(it))))
-}
+const fresh: Game = fresh_game(hamlet(1))
+const won: Game = won_game(hamlet(1))
 
 fn save_with(game: Game, aid: Aid?) -> Progress {
-  Progress { visits: [Visit { town: hamlet, ranges: game.ranges(), was_won: game.is_won(), aid }] }
+  Progress {
+    visits: [Visit { town: hamlet(1), ranges: game.ranges(), was_won: game.is_won(), aid }],
+  }
 }
 
 test "a count is saved in this form" {
   (aid, text) = each((Aid.hints(3), `{"hints":3}`), (Aid.uncounted, `"uncounted"`))
-  expect json.encode(Visit { town: hamlet, ranges: [], was_won: false, aid })
+  expect json.encode(Visit { town: hamlet(1), ranges: [], was_won: false, aid })
     == `{"town":{"level":"hamlet","number":1},"ranges":[],"was_won":false,"aid":` + text + "}"
 }
 
 test "a hint that waited is added to those that were saved meanwhile, unless the town was won" {
-  draft = Draft(hamlet, fresh_game(), save_with(fresh_game(), :hints(2)), is_hint: true)
-  expect save_with(fresh_game(), :hints(4)).with_drafts([draft]).aid_of(hamlet) == :hints(5)
-  expect save_with(won_game(), :hints(4)).with_drafts([draft]).aid_of(hamlet) == :hints(4)
+  draft = Draft(hamlet(1), fresh, save_with(fresh, :hints(2)), is_hint: true)
+  expect save_with(fresh, :hints(4)).with_drafts([draft]).aid_of(hamlet(1)) == :hints(5)
+  expect save_with(won, :hints(4)).with_drafts([draft]).aid_of(hamlet(1)) == :hints(4)
 }
 
 test "a count that's too large to add to is given up, whichever tab saved it" {
-  full = save_with(fresh_game(), :hints(1 << 56))
-  draft = Draft(hamlet, fresh_game(), each(full, Progress {}), is_hint: true)
-  expect full.with_drafts([draft]).aid_of(hamlet) == :uncounted
+  full = save_with(fresh, :hints(1 << 56))
+  draft = Draft(hamlet(1), fresh, each(full, Progress {}), is_hint: true)
+  expect full.with_drafts([draft]).aid_of(hamlet(1)) == :uncounted
 }
 
 test "a win that waited isn't called unaided because the save was cleared to make room" {
   (aid, expected) = each<(Aid?, Aid)>((:hints(2), :hints(2)), (none, :uncounted))
-  draft = Draft(hamlet, fresh_game(), save_with(won_game(), aid))
-  expect (Progress {}).with_drafts([draft]).aid_of(hamlet) == expected
+  draft = Draft(hamlet(1), fresh, save_with(won, aid))
+  expect (Progress {}).with_drafts([draft]).aid_of(hamlet(1)) == expected
 }
 
 test "a move by an older version of the page leaves a waiting town with no count" {
-  var theirs = fresh_game()
+  var theirs = fresh
   theirs.set(plot("A1"), exactly(4))
-  draft = Draft(hamlet, fresh_game(), Progress {})
-  expect save_with(theirs, none).with_drafts([draft]).aid_of(hamlet) == :uncounted
+  draft = Draft(hamlet(1), fresh, Progress {})
+  expect save_with(theirs, none).with_drafts([draft]).aid_of(hamlet(1)) == :uncounted
 }
 
-fn visit(slug: Str) -> Visit {
-  Visit { town: TownId.from_slug(slug) else panic("no such town"), ranges: [], was_won: false }
-}
+fn visit(slug: Str) -> Visit { Visit { town: town_named(slug), ranges: [], was_won: false } }
 
 test "an older save's places are the towns that it opened last, even after a hint elsewhere" (
   visits: List<Visit>,
   asked_in: TownId,
 ) {
   older = Progress { visits }
-  draft = Draft(asked_in, fresh_game(), older, is_hint: true)
+  draft = Draft(asked_in, fresh, older, is_hint: true)
   for save in [older, older.with_drafts([draft])] {
-    expect save.latest() == (visits.last()?.town else hamlet)
+    expect save.latest() == (visits.last()?.town else hamlet(1))
     for level in Level.all {
       expect save.latest_at(level).number
         == (visits.last_where(it => it.town.level == level)?.town.number else 1)
