@@ -1,6 +1,7 @@
 import test_tabs { BrowserTab, css, open_blank_tab, open_tab, wait }
-import ./playing { build, fresh_hamlet, heights, save_after, solve_hamlet }
-import ./rules/level { TownId }
+import ./playing { build, cell, fresh_hamlet, heights, solve_hamlet }
+import ./rules/helpers { town_named }
+import ./saves { blank_tab_with_first_save, open_after_hints }
 
 with test_tabs
 
@@ -19,7 +20,7 @@ test "the largest town fits a phone" {
   tab = open_tab("/?town=city-1")
   tab.resize(360, 740)
   expect not tab.overflows_horizontally(css("html"))
-  expect tab.bounding_box(playing.cell("F6")).width >= 44.0
+  expect tab.bounding_box(cell("F6")).width >= 44.0
 }
 
 // How many pairs of these elements overlap.
@@ -39,7 +40,7 @@ test "nothing covers a city's digits, and each sketch's title is clear of its co
   tab.resize(width, height)
   tab.visit("/?town=city-1")
   for (plot, hour) in [("D5", "e"), ("F1", "m"), ("D6", "n")] {
-    tab.click(playing.cell(plot))
+    tab.click(cell(plot))
     tab.press(hour)
     wait(1s)
     expect tab.count(css(".margin")) > 0
@@ -59,15 +60,12 @@ test "nothing covers a city's digits, and each sketch's title is clear of its co
 
 test "no tick covers a digit or a tag, in a city that's half built or won" {
   set_time_limit(2m)
-  tab = open_blank_tab()
-  tab.set_reduced_motion(true)
-  tab.store(:local, "progress", save_after(TownId { level: :city, number: 1 }, each(35, 99)))
-  tab.visit("/")
+  tab = open_after_hints(town_named("city-1"), each(35, 99))
   tab.set_frame_rate(1)
   for (width, height) in [(1280, 620), (1920, 1080), (1024, 768), (560, 900), (360, 740)] {
     tab.resize(width, height)
     for (plot, hour) in [("A4", "e"), ("F1", "m"), ("C2", "m"), ("D6", "n")] {
-      tab.click(playing.cell(plot))
+      tab.click(cell(plot))
       tab.press(hour)
       wait(1s)
       expect tab.count(css(".tick")) > 5 and tab.count(css(".margin")) > 0
@@ -77,9 +75,8 @@ test "no tick covers a digit or a tag, in a city that's half built or won" {
 }
 
 test "the notices cover no control that's needed for play" {
-  tab = open_blank_tab()
+  tab = blank_tab_with_first_save("oops")
   tab.resize(each(1280, 360), 740)
-  tab.store(:local, "progress", "oops")
   tab.visit("/?town=city-0")
   tab.scroll_by(css("#model"), 0.0, 2000.0)
   (notices, desk) = (tab.bounding_boxes(css(".toast")), tab.bounding_box(css(".desk")))

@@ -2,13 +2,12 @@
 import json
 import random
 import test_tabs { BrowserTab, css }
-import ./playing { build, heights, open_town, solve_hamlet }
-import ./rules/game { Game }
-import ./rules/generator { generate }
-import ./rules/helpers { plot }
+import ./playing { build, cell, heights, open_town, played_in, solve_hamlet }
+import ./rules/helpers { fresh_game, hamlet, plot, won_game }
 import ./rules/level { Level, TownId }
 import ./rules/plan { exactly }
 import ./rules/progress { Progress }
+import ./saves { open_with_save, plant_save, save_after }
 
 with test_tabs
 
@@ -33,8 +32,7 @@ test "a win by hints alone counts each press of Hint, and none of its later stag
 
 test "a win by hand is unaided for good, whatever Undo, red marks and later hints there were" {
   set_time_limit(2m)
-  tab = open_town("hamlet-1")
-  build(tab, "C2=2")
+  tab = played_in("hamlet-1", "C2=2")
   expect tab.is_visible("A sketch disagrees")
   tab.click("Undo")
   solve_hamlet(tab)
@@ -93,9 +91,9 @@ test "however two tabs ask while storage fills and empties, every hint is counte
 
 test "counting a hint doesn't undo a move that this tab hasn't yet heard of" {
   tab = open_town("hamlet-1")
-  save = playing.save_after(TownId { level: :hamlet, number: 1 }, 0)
+  save = save_after(hamlet(1), 0)
   moved = save.replace(`[{"low":1,"high":5}`, `[{"low":4,"high":4}`)
-  tab.store(:unsent, "progress", moved, is_heard: false)
+  plant_save(tab, moved, is_heard: false)
   tab.click("Hint")
   tab.reload()
   expect heights(tab).starts_with("4 1–5 ")
@@ -105,27 +103,19 @@ test "counting a hint doesn't undo a move that this tab hasn't yet heard of" {
 fn older_save() -> Text {
   var earlier = Progress {}
   for number in 1..=3 {
-    town = TownId { level: :hamlet, number }
-    var game = Game(generate(town))
+    var game = if number == 2 { won_game(hamlet(number)) } else { fresh_game(hamlet(number)) }
     if number == 1 { game.set(plot("A1"), exactly(2)) }
-    while number == 2 and game.hint() is some(:step(found)) { game.set(found.plot, found.range) }
-    earlier.record(town, game.ranges(), game.is_won())
+    earlier.record(hamlet(number), game.ranges(), game.is_won())
   }
 
-  json.encode(earlier)
-}
-
-fn open_older_save() -> BrowserTab {
-  expect not older_save().contains("aid")
-  tab = open_town("hamlet-1")
-  tab.store(:unsent, "progress", older_save(), is_heard: false)
-  tab.reload()
-  tab
+  save = json.encode(earlier)
+  expect not save.contains("aid")
+  save
 }
 
 test "of an older save's towns, only one that was merely opened gets a count" {
   set_time_limit(2m)
-  tab = open_older_save()
+  tab = open_with_save(older_save())
   expect tab.is_disabled("Undo")
   build(tab, "B1=5")
   tab.click("Hint")
@@ -138,7 +128,7 @@ test "of an older save's towns, only one that was merely opened gets a count" {
   expect record(tab) == ""
   tab.click("Next town")
   for tower in "A1=4 B1=5 C1=1 A2=4 B2=2 C2=2 A3=5 B3=1 C3=2".words() {
-    tab.click(playing.cell(tower[..2]))
+    tab.click(cell(tower[..2]))
     tab.press(tower[3..])
   }
 
@@ -148,7 +138,7 @@ test "of an older save's towns, only one that was merely opened gets a count" {
 
 test "starting over doesn't give an older save's town a count" {
   set_time_limit(2m)
-  tab = open_older_save()
+  tab = open_with_save(older_save())
   tab.click("Start over")
   tab.reload()
   solve_hamlet(tab)
@@ -164,7 +154,7 @@ test "every size's counts fit a phone" {
   }
 
   tab = open_town("hamlet-1")
-  tab.store(:unsent, "progress", json.encode(earlier))
+  plant_save(tab, json.encode(earlier))
   tab.resize(360, 740)
   expect tab.texts(css(".unaided")) == List.filled(4, "12 unaided")
   expect not tab.overflows_horizontally(css("html, .levels, .levels button"))

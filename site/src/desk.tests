@@ -1,5 +1,6 @@
-import test_tabs { BrowserTab, css, open_tab, role }
-import ./playing { build, fresh_hamlet, heights, make_a_move, open_town }
+import test_tabs { BrowserTab, css, open_tab }
+import ./playing { build, fresh_hamlet, heights, make_a_move, open_town, played_in }
+import ./saves { is_warning, plant_moves, stored_moves }
 
 with test_tabs
 
@@ -44,8 +45,7 @@ fn has_no_moves(tab: BrowserTab) -> Bool { tab.is_disabled("Undo") and tab.is_di
 
 test "Undo and Redo outlast a reload, and moves in 19 other towns" {
   set_time_limit(3m)
-  tab = open_town("hamlet-1")
-  build(tab, "A1=4 B1=5 A2=2")
+  tab = played_in("hamlet-1", "A1=4 B1=5 A2=2")
   tab.click("Undo")
   for number in 2..=30 {
     tab.click("Next number")
@@ -65,21 +65,19 @@ test "Undo and Redo outlast a reload, and moves in 19 other towns" {
 }
 
 test "starting over can be undone after a change of town" {
-  tab = open_town("hamlet-1")
-  build(tab, "A1=2 B1=3")
+  tab = played_in("hamlet-1", "A1=2 B1=3")
   for label in ["Start over", "Village", "Hamlet", "Undo"] { tab.click(label) }
   expect heights(tab) == "2 3 1 1–5 5 1–5 1–5 1–5 1–5"
 }
 
 test "a town's damaged moves are dropped, and cost nothing else" {
   set_time_limit(2m)
-  tab = open_town("village-1")
-  build(tab, "A1=4")
+  tab = played_in("village-1", "A1=4")
   tab.click("Hamlet")
   build(tab, "A1=4 B1=5 A2=2")
   tab.click("Undo")
-  shelf = tab.stored(:unsent, "moves") else ""
-  tab.store(:unsent, "moves", shelf.replace("[1,5,5]", each("oops", "[1,3,3]")), is_heard: false)
+  shelf = stored_moves(tab)
+  plant_moves(tab, shelf.replace("[1,5,5]", each("oops", "[1,3,3]")), is_heard: false)
   tab.reload()
   expect heights(tab) == "4 5 1 1–5 5 1–5 1–5 1–5 1–5" and has_no_moves(tab)
   expect tab.count(css(".toast")) == 0
@@ -93,12 +91,11 @@ test "a town's damaged moves are dropped, and cost nothing else" {
 
 test "moves that couldn't be saved stay with their town, and are saved once there's room" {
   set_time_limit(2m)
-  tab = open_town("hamlet-1")
-  build(tab, "A1=2")
+  tab = played_in("hamlet-1", "A1=2")
   tab.set_storage_full(true)
   build(tab, "B1=3 A2=4")
   for label in ["Village", "Hamlet", "Undo", "Village"] { tab.click(label) }
-  expect tab.has_text(role(:alert), "couldn't be saved")
+  expect is_warning(tab)
   tab.set_storage_full(false)
   tab.click("Borough")
   tab.visit("/?town=hamlet-1")
@@ -110,11 +107,9 @@ test "moves that couldn't be saved stay with their town, and are saved once ther
 
 test "another tab's move empties Undo and Redo, and the town keeps that tab's moves" {
   set_time_limit(2m)
-  one = open_town("hamlet-1")
-  build(one, "A1=2 B1=3")
+  one = played_in("hamlet-1", "A1=2 B1=3")
   one.click("Undo")
-  two = open_town("hamlet-1")
-  build(two, "A2=4")
+  two = played_in("hamlet-1", "A2=4")
   expect heights(one).starts_with("2 1–5 1 4 ") and has_no_moves(one)
   one.reload()
   for _ in 0..2 { one.click("Undo") }

@@ -1,5 +1,5 @@
 import test_tabs { BrowserTab, css, open_tab }
-import ./playing { build, cell, fresh_hamlet, heights, open_town }
+import ./playing { build, cell, fresh_hamlet, heights, open_town, played_in, solve_hamlet }
 
 with test_tabs
 
@@ -25,8 +25,7 @@ test "a hint says only what its mark is, until the player asks for more" {
 }
 
 test "a mistake's plot is neither named nor selected, until the player asks for more" {
-  tab = open_town("hamlet-1")
-  build(tab, "A2=2 A3=5")
+  tab = played_in("hamlet-1", "A2=2 A3=5")
   tab.click("Hint")
   expect is_selected(tab, "A3") and not tab.has_text(css(".guide"), "A2")
   tab.click("Tell me more")
@@ -35,8 +34,7 @@ test "a mistake's plot is neither named nor selected, until the player asks for 
 
 test "the keyboard goes from hint to hint, all the way to a win" {
   set_time_limit(2m)
-  tab = open_town("hamlet-1")
-  build(tab, "A1=2")
+  tab = played_in("hamlet-1", "A1=2")
   tab.focus("Hint")
   for _ in 0..3 * 13 {
     expect tab.is_focused(css("#hint"))
@@ -61,8 +59,7 @@ test "a hint turns to its mark, and changes nothing until it's followed" {
 }
 
 test "a win in the last town offers no next one" {
-  tab = open_town("hamlet-9999")
-  build(tab, "A1=3 B1=1 C1=5 B2=4 C2=4 B3=2 C3=1")
+  tab = played_in("hamlet-9999", "A1=3 B1=1 C1=5 B2=4 C2=4 B3=2 C3=1")
   expect tab.texts(css(".message h3")) == ["The town stands again"]
   expect offers(tab) == ["Play the day"]
 }
@@ -135,8 +132,7 @@ test "going back passes over a slip that was mended, unless another came first" 
 }
 
 test "going back stops at a new start, and is saved as Undo is" {
-  tab = open_town("hamlet-1")
-  build(tab, "A1=2")
+  tab = played_in("hamlet-1", "A1=2")
   tab.click("Start over")
   build(tab, "B1=3")
   for label in ["Hint", "Go back 1 move"] { tab.click(label) }
@@ -148,7 +144,7 @@ test "going back stops at a new start, and is saved as Undo is" {
 
 test "going back to a town that was won still names the slip, and keeps the focus" {
   tab = open_town("hamlet-1")
-  playing.solve_hamlet(tab)
+  solve_hamlet(tab)
   build(tab, "C3=1")
   tab.click("Hint")
   tab.press_in("Go back 1 move", "enter")

@@ -1,6 +1,6 @@
 import random
 import test_tabs { BrowserTab, css, open_tab, role, wait }
-import ./playing { build, cell, height, heights, open_town }
+import ./playing { cell, fresh_hamlet, height, heights, open_town, played_in }
 
 with test_tabs
 
@@ -18,8 +18,7 @@ test "the game can be played by keys alone, from the moment that it opens" {
 }
 
 test "Ctrl+Shift+Z redoes what Ctrl+Z undid" {
-  tab = open_town("hamlet-2")
-  build(tab, "A1=3 A1=4")
+  tab = played_in("hamlet-2", "A1=3 A1=4")
   tab.press("ctrl+z")
   expect height(tab, "A1") == "3"
   tab.press("ctrl+shift+z")
@@ -35,7 +34,7 @@ test "a bound beyond the other one takes it along" {
 test "keys can't change a given height, or build above the limit" {
   tab = open_tab("/")
   for key in ["6", "0", "up", "2", "backspace"] { tab.press(key) }
-  expect heights(tab) == playing.fresh_hamlet and tab.is_disabled("Undo")
+  expect heights(tab) == fresh_hamlet and tab.is_disabled("Undo")
 }
 
 test "the sun slider keeps its arrow keys" {
@@ -45,8 +44,7 @@ test "the sun slider keeps its arrow keys" {
 }
 
 fn open_waiting() -> BrowserTab {
-  tab = open_tab("/")
-  tab.set_frame_rate(1)
+  tab = open_town("hamlet-1")
   tab.click(cell("A1"))
   tab.press(">")
   tab
@@ -76,7 +74,7 @@ test "Escape, a digit that's no height, and any other shortcut end the wait and 
   for key in ["escape", "6", "0", "9", "n", "a", "up", "backspace", "ctrl+z"] {
     expect waiting(tab) == "A1: at least…"
     tab.press(key)
-    expect waiting(tab) == "" and heights(tab) == playing.fresh_hamlet and tab.is_disabled("Undo")
+    expect waiting(tab) == "" and heights(tab) == fresh_hamlet and tab.is_disabled("Undo")
     tab.press("3")
     expect heights(tab).starts_with("3 ")
     for again in ["ctrl+z", ">"] { tab.press(again) }
@@ -114,8 +112,7 @@ test "a sign is only for the plot that it was pressed on, and does nothing on a 
 test "the wait ends when the plan or the town changes, even from another tab" {
   set_time_limit(2m)
   tab = open_waiting()
-  other = open_tab("/")
-  other.set_frame_rate(1)
+  other = open_town("hamlet-1")
   for (player, label) in [
     (tab, "Exactly 2"),
     (tab, "Undo"),
@@ -185,8 +182,7 @@ test "keys do the same to the plan, however long the pauses between them" {
   choices =
     "> > > > < < < < 0 1 2 2 3 3 4 4 5 6 left right backspace escape n a x shift".words().list()
   var rng = random.new(each(0..4)), row = TopRow {}
-  tab = open_tab("/")
-  tab.set_frame_rate(1)
+  tab = open_town("hamlet-1")
   tab.click(cell("A1"))
   for _ in 0..40 {
     key = choices[rng.below(choices.size)]

@@ -1,10 +1,11 @@
-import test_tabs { BrowserTab, TestColor, css, open_blank_tab, open_tab, role, wait }
+import test_tabs { BrowserTab, TestColor, css, open_tab, role, wait }
 import ./paint/camera { Camera }
 import ./paint/pen { Point }
 import ./paint/pin { pins_in }
-import ./playing { build, cell, color_in, save_after }
+import ./playing { build, cell, color_in }
 import ./rules/helpers { plot, won_game }
 import ./rules/level { TownId }
+import ./saves { open_after_hints }
 
 with test_tabs
 
@@ -72,10 +73,7 @@ test "a pin turns red while the plan breaks its mark" {
 const first_city = TownId { level: :city, number: 1 }
 
 fn open_won_city() -> BrowserTab {
-  tab = open_blank_tab()
-  tab.set_reduced_motion(true)
-  tab.store(:local, "progress", save_after(first_city, 99))
-  tab.visit("/")
+  tab = open_after_hints(first_city, 99)
   tab.set_frame_rate(5)
   wait(1200ms)
   tab

@@ -1,28 +1,16 @@
 // Which town the sizes' buttons open, and which the page opens by itself.
 import json
 import random
-import test_tabs { BrowserTab, wait }
-import ./playing { all_stored, build, cell, height, make_a_move, open_town, town_shown }
+import test_tabs { wait }
+import ./playing {
+  after_pressing, after_visiting, build, cell, height, make_a_move, open_town, played_in,
+  town_shown,
+}
 import ./rules/helpers { hamlet, town_named }
 import ./rules/progress { Progress }
+import ./saves { all_stored, open_with_save, plant_save, save_after, stored_save }
 
 with test_tabs
-
-fn after_pressing(tab: BrowserTab, size: Str) -> Text {
-  tab.click(size)
-  town_shown(tab)
-}
-
-fn after_visiting(tab: BrowserTab, address: Str) -> Text {
-  tab.visit(address)
-  town_shown(tab)
-}
-
-fn played_in(slug: Str, towers: Str) -> BrowserTab {
-  tab = open_town(slug)
-  build(tab, towers)
-  tab
-}
 
 test "after a look at a friend's link, the size's button goes back to the place" {
   set_time_limit(2m)
@@ -111,8 +99,8 @@ test "another tab's move changes the place, but not the town that's open" {
 
 test "a size's button finds a place that this tab hasn't yet heard of" {
   tab = played_in("hamlet-2", "A1=5")
-  save = tab.stored(:unsent, "progress") else ""
-  tab.store(:unsent, "progress", save.replace(`2},"moved`, `5},"moved`), is_heard: false)
+  save = stored_save(tab)
+  plant_save(tab, save.replace(`2},"moved`, `5},"moved`), is_heard: false)
   expect after_pressing(tab, "Hamlet") == "Hamlet No. 5"
 }
 
@@ -150,9 +138,7 @@ test "an older save opens the towns that it opened last, until there's a move" {
     earlier.record(town_named(slug), [], false, aid: :hints(0))
   }
 
-  tab = open_town("hamlet-4")
-  tab.store(:unsent, "progress", json.encode(earlier), is_heard: false)
-  tab.reload()
+  tab = open_with_save(json.encode(earlier), slug: "hamlet-4")
   tab.click("Hint")
   expect after_visiting(tab, "/") == "Hamlet No. 2"
   tab.visit("/?town=hamlet-4")
@@ -174,9 +160,7 @@ test "flipping past 100 cities stores nothing, and keeps the place" {
 test "looking stores nothing, whether nothing is saved or the town is in an older save" {
   set_time_limit(2m)
   tab = open_town("hamlet-1")
-  if each(false, true) {
-    tab.store(:unsent, "progress", playing.save_after(hamlet(2), 3))
-  }
+  if each(false, true) { plant_save(tab, save_after(hamlet(2), 3)) }
 
   before = all_stored(tab)
   for label in ["Next number", "Next number", "Village", "Hamlet"] { tab.click(label) }
@@ -192,7 +176,7 @@ test "towns that were looked at while a move waited for room aren't saved with i
   for _ in 0..3 { tab.click("Next number") }
   tab.set_storage_full(false)
   tab.click("Next number")
-  saved = json.decode<Progress>(tab.stored(:unsent, "progress") else "")
+  saved = json.decode<Progress>(stored_save(tab))
   expect saved.visits.map(it => it.town.slug()) == ["hamlet-2"]
 }
 

@@ -4,12 +4,7 @@
 //    1  4  5 (1)      noon:    A2 shaded, B2 sunny, B3 sunny, C3 sunny
 //    2  1 (5) 4       evening: A1 shaded, B3 sunny
 //    3  5  3  2       The heights in parentheses are given.
-import json
-import test_tabs { BrowserTab, TabStorageArea, css, open_tab }
-import ./rules/game { Game }
-import ./rules/generator { generate }
-import ./rules/level { TownId }
-import ./rules/progress { Progress }
+import test_tabs { BrowserTab, css, open_tab }
 
 pub const fresh_hamlet = "1–5 1–5 1 1–5 5 1–5 1–5 1–5 1–5"
 
@@ -24,16 +19,22 @@ pub fn town_shown(tab: BrowserTab) -> Text {
   "{tab.name_of(css(".levels [aria-pressed=true]"))} {tab.texts(css(".town-number")).join("")}"
 }
 
+pub fn after_pressing(tab: BrowserTab, size: Str) -> Text {
+  tab.click(size)
+  town_shown(tab)
+}
+
+pub fn after_visiting(tab: BrowserTab, address: Str) -> Text {
+  tab.visit(address)
+  town_shown(tab)
+}
+
 pub fn cell(name: Str) -> Text { css(".cell[aria-label^='{name}']") }
 
 pub fn heights(tab: BrowserTab) -> Text { tab.texts(css(".cell .height")).join(" ") }
 
 pub fn height(tab: BrowserTab, name: Str) -> Text {
   tab.texts(css(".cell[aria-label^='{name}'] .height")).join("")
-}
-
-pub fn all_stored(tab: BrowserTab) -> List<(Text, Text?)> {
-  TabStorageArea.all.flat_map(area => tab.stored_keys(area).map(it => (it, tab.stored(area, it))))
 }
 
 // Settles some towers, as in "A1=4 B1=5".
@@ -44,23 +45,18 @@ pub fn build(tab: BrowserTab, towers: Str) {
   }
 }
 
+pub fn played_in(slug: Str, towers: Str) -> BrowserTab {
+  tab = open_town(slug)
+  build(tab, towers)
+  tab
+}
+
 pub fn make_a_move(tab: BrowserTab) {
   tab.click(css(".untouched:not(.untouched ~ *)"))
   tab.press("1")
 }
 
 pub fn solve_hamlet(tab: BrowserTab) { build(tab, "A1=4 B1=5 A2=1 C2=4 A3=5 B3=3 C3=2") }
-
-// A save in which a town has been played by this many hints, or until it was won.
-pub fn save_after(town: TownId, hints: Int) -> Text {
-  var game = Game(generate(town)), saved = Progress {}
-  for _ in 0..hints {
-    if game.hint() is some(:step(found)) { game.set(found.plot, found.range) }
-  }
-
-  saved.record(town, game.ranges(), game.is_won())
-  json.encode(saved)
-}
 
 // The color at a point of a canvas, in the units of a picture that's `width` across.
 pub fn color_in(tab: BrowserTab, canvas: Str, width: F64, x: F64, y: F64) -> Text {

@@ -1,5 +1,6 @@
-import test_tabs { BrowserTab, css, open_blank_tab, open_tab, wait }
+import test_tabs { css, wait }
 import ./playing { build, fresh_hamlet, heights, open_town, town_shown }
+import ./saves { blank_tab_with_first_save, open_with_save, plant_save, stored_save }
 
 with test_tabs
 
@@ -11,18 +12,9 @@ const damage_notice = "Some saved progress couldn't be read."
 
 fn save_of(towns: [Str]) -> Text { `{"visits":[` + towns.join(",") + "]}" }
 
-// A test can reach the save only once the page has been open.
-fn open_with(save: Str) -> BrowserTab {
-  tab = open_tab("/")
-  tab.set_frame_rate(1)
-  tab.store(:unsent, "progress", save, is_heard: false)
-  tab.reload()
-  tab
-}
-
 test "a damaged town starts afresh, the others keep their plans and wins, and that's said once" {
   save = save_of([won_hamlet, damaged_village])
-  tab = open_with(save)
+  tab = open_with_save(save)
   expect heights(tab).starts_with("2–4 ") and tab.is_visible("Hamlet, 1 restored")
   tab.click("Village")
   expect heights(tab).starts_with("1–6 ") and tab.count(css(".toast"), showing: damage_notice) == 1
@@ -34,7 +26,7 @@ test "a damaged town starts afresh, the others keep their plans and wins, and th
 }
 
 test "a save that can't be read at all is set aside, and that's said once" {
-  tab = open_with("oops")
+  tab = open_with_save("oops")
   expect heights(tab) == fresh_hamlet and tab.is_visible(damage_notice)
   build(tab, "A1=4")
   tab.reload()
@@ -47,8 +39,8 @@ test "damaged receipts cost no plan, count, place or Undo, and that's said once"
   tab = open_town("hamlet-2")
   tab.click("Hint")
   build(tab, "A1=5 B1=5 A2=3 A3=3 B3=1 C3=1")
-  save = tab.stored(:unsent, "progress") else ""
-  tab.store(:unsent, "progress", save.cut_text(`"receipts":`).0 + `"receipts":7}`, is_heard: false)
+  save = stored_save(tab)
+  plant_save(tab, save.cut_text(`"receipts":`).0 + `"receipts":7}`, is_heard: false)
   tab.visit("/")
   expect town_shown(tab) == "Hamlet, 1 restored No. 2" and tab.is_enabled("Undo")
   expect tab.is_visible("First restored with 1 hint") and tab.is_visible(damage_notice)
@@ -57,7 +49,7 @@ test "damaged receipts cost no plan, count, place or Undo, and that's said once"
 }
 
 test "the notice stays until it's dismissed, and play goes on before and after" {
-  tab = open_with("oops")
+  tab = open_with_save("oops")
   tab.press("3")
   wait(1m)
   expect tab.is_visible(damage_notice)
@@ -68,8 +60,7 @@ test "the notice stays until it's dismissed, and play goes on before and after" 
 }
 
 test "the first version's save may have a damaged town too" {
-  tab = open_blank_tab()
-  tab.store(:local, "progress", save_of([damaged_village, won_hamlet]))
+  tab = blank_tab_with_first_save(save_of([damaged_village, won_hamlet]))
   tab.visit("/")
   expect heights(tab).starts_with("2–4 ") and tab.is_visible(damage_notice)
   tab.reload()
@@ -79,8 +70,8 @@ test "the first version's save may have a damaged town too" {
 test "damage that comes during play is reported once, even if storage is full" {
   set_time_limit(2m)
   save = save_of([won_hamlet, damaged_village])
-  tab = open_with(save_of([won_hamlet]))
-  tab.store(:unsent, "progress", save, is_heard: each(true, false))
+  tab = open_with_save(save_of([won_hamlet]))
+  plant_save(tab, save, is_heard: each(true, false))
   tab.set_storage_full(true)
   build(tab, "B1=5 A2=1")
   tab.set_storage_full(false)
@@ -93,8 +84,8 @@ test "damage that comes during play is reported once, even if storage is full" {
 }
 
 test "damage that there was no room to mend is mended at the next change of town" {
-  tab = open_with(save_of([won_hamlet]))
-  tab.store(:unsent, "progress", save_of([won_hamlet, damaged_village]), is_heard: false)
+  tab = open_with_save(save_of([won_hamlet]))
+  plant_save(tab, save_of([won_hamlet, damaged_village]), is_heard: false)
   tab.set_storage_full(true)
   tab.reload()
   expect tab.is_visible(damage_notice)

@@ -1,10 +1,11 @@
 import json
 import random
-import test_tabs { BrowserTab, TabStorageArea, becomes_true, css, open_blank_tab, open_tab, role }
+import test_tabs { TabStorageArea, becomes_true, css, open_tab }
 import ./playing {
   build, cell, fresh_hamlet, heights, make_a_move, open_town, solve_hamlet, town_shown,
 }
 import ./rules/progress { Progress }
+import ./saves { blank_tab_with_first_save, is_warning, plant_save, stored_save }
 
 with test_tabs
 
@@ -77,13 +78,12 @@ test "a plan that the first version saved still opens, and is saved in the same 
     + `{"low":2,"high":4},{"low":5,"high":5},{"low":1,"high":1},`
     + `{"low":1,"high":2},{"low":5,"high":5},{"low":3,"high":5},`
     + `{"low":1,"high":5},{"low":3,"high":3},{"low":1,"high":4}],"was_won":true}]}`
-  tab = open_blank_tab()
-  tab.store(:local, "progress", save)
+  tab = blank_tab_with_first_save(save)
   tab.visit("/")
   expect heights(tab) == "2–4 5 1 1–2 5 3–5 1–5 3 1–4"
   expect town_shown(tab) == "Hamlet, 1 restored No. 1"
   build(tab, "A1=4")
-  written = tab.stored(:unsent, "progress") else ""
+  written = stored_save(tab)
   moved_at = json.parse(written).at("places").item(0).at("moved_at_ms").int()
   sender = json.parse(written).at("receipts").item(0).item(0).int()
   expect written
@@ -100,8 +100,7 @@ test "every town that the first version saved is carried over once, and its save
   var earlier = Progress {}
   earlier.record(TownId { level: :village, number: 1 }, [Range { low: 3, high: 4 }], true)
   earlier.record(TownId { level: :hamlet, number: 1 }, [Range { low: 2, high: 4 }], false)
-  tab = open_blank_tab()
-  tab.store(:local, "progress", json.encode(earlier))
+  tab = blank_tab_with_first_save(json.encode(earlier))
   tab.set_storage_full(each(false, true))
   tab.visit("/")
   expect heights(tab).starts_with("2–4 1–5")
@@ -152,11 +151,10 @@ test "no plan, win or choice of town relies on storage that a crash can take" {
 }
 
 test "a bad link and a damaged save lead to the first town" {
-  tab = open_blank_tab()
-  tab.store(:local, "progress", `{"visits": 7}`)
+  tab = blank_tab_with_first_save(`{"visits": 7}`)
   tab.visit("/?town=city-0")
   expect heights(tab) == fresh_hamlet
-  tab.store(:unsent, "progress", `{"visits": 7}`, is_heard: false)
+  plant_save(tab, `{"visits": 7}`, is_heard: false)
   tab.visit("/?town=city-0")
   expect heights(tab) == fresh_hamlet
 }
@@ -216,14 +214,14 @@ test "a failed save costs neither tab a move, whenever the room comes back" {
   (village, hamlet) = (open_town("village-1"), open_town("hamlet-1"))
   hamlet.set_storage_full(true)
   build(hamlet, "A1=4")
-  expect hamlet.has_text(role(:alert), "couldn't be saved")
+  expect is_warning(hamlet)
 
   // The tabs share their storage, so if it's still full, the village's save fails too.
   hamlet.set_storage_full(each(true, false))
   build(village, "A1=4")
   hamlet.set_storage_full(false)
   build(hamlet, "B1=5")
-  is_still_warning = [hamlet, village].any(tab => tab.screen().contains("couldn't be saved"))
+  is_still_warning = [hamlet, village].any(tab => is_warning(tab))
   for tab in [hamlet, village] { tab.reload() }
   expect heights(hamlet).starts_with("4 5 1 ") and heights(village).starts_with("4 1–6 ")
   expect not is_still_warning
@@ -288,7 +286,7 @@ test "a save keeps a town that this tab hasn't yet heard of" {
   tab = open_town("hamlet-1")
   var theirs = Progress {}
   theirs.record(TownId { level: :village, number: 1 }, [Range { low: 3, high: 4 }], true)
-  tab.store(:unsent, "progress", json.encode(theirs), is_heard: false)
+  plant_save(tab, json.encode(theirs), is_heard: false)
   build(tab, "A1=2")
   tab.reload()
   tab.click("Village, 1 restored")
@@ -310,16 +308,15 @@ test "tabs share a town's plan, and leave each other's towns alone" {
 test "whichever other town was saved last without a move, pressing what's already chosen changes nothing" {
   set_time_limit(3m)
   here = each(Level.hamlet, Level.village, Level.borough, Level.city)
-  tab = open_tab("/?town={here.name}-2")
-  tab.set_frame_rate(1)
+  tab = open_town("{here.name}-2")
   for _ in 0..3 { tab.click(css("#hint")) }
   expect tab.is_enabled("Undo")
 
   before = tab.screen()
   for elsewhere in Level.all {
-    var theirs = json.decode<Progress>(tab.stored(:unsent, "progress") else "")
+    var theirs = json.decode<Progress>(stored_save(tab))
     theirs.record(TownId { level: elsewhere, number: 3 }, [], false)
-    tab.store(:unsent, "progress", json.encode(theirs))
+    plant_save(tab, json.encode(theirs))
     for group in [".levels", ".sketches", ".board"] {
       tab.click(css("{group} [aria-pressed=true]"))
       expect tab.screen() == before

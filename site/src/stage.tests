@@ -1,5 +1,5 @@
 import test_tabs { css, open_tab, wait }
-import ./playing { solve_hamlet }
+import ./playing { open_town, solve_hamlet }
 
 with test_tabs
 
@@ -25,8 +25,7 @@ test "a city's roofs are counted under its own season's sun" {
 
 test "a win plays the day through, unless the player takes the sun" {
   set_time_limit(2m)
-  tab = open_tab("/")
-  tab.set_frame_rate(1)
+  tab = open_town("hamlet-1")
   solve_hamlet(tab)
   expect tab.texts(css(".time")) == ["Dawn"]
   wait(9s)

@@ -1,7 +1,8 @@
 // What a finger does to the sliders, and that it does nothing else while it scrolls the page.
 import random
 import test_tabs { BrowserTab, css }
-import ./playing { all_stored, build, cell, height, open_town, town_shown }
+import ./playing { build, cell, height, open_town, town_shown }
+import ./saves { all_stored, stored_save }
 
 with test_tabs
 
@@ -36,10 +37,10 @@ test "a scroll that begins on the thumbs' line doesn't take the player's place" 
   tab = on_a_phone("city-7")
   build(tab, "C1=5")
   tab.visit("/?town=city-4821")
-  saved = tab.stored(:unsent, "progress")
+  saved = stored_save(tab)
   swipe(tab, line, 0.5, 0.0, 150.0)
   expect height(tab, "B2") == "1–7" and thumbs(tab) == "1 to 7"
-  expect tab.stored(:unsent, "progress") == saved
+  expect stored_save(tab) == saved
   tab.click("City")
   expect town_shown(tab) == "City No. 7"
 }

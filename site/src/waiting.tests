@@ -1,8 +1,9 @@
 // Towns that wait for room, which mustn't cost any other town its plan, its win or its moves.
 import random
 import test_tabs { BrowserTab, TabStorageArea, wait }
-import ./playing { build, height, heights, make_a_move, open_town, town_shown }
+import ./playing { build, height, heights, make_a_move, open_town, played_in, town_shown }
 import ./rules/level { Level }
+import ./saves { is_warning, plant_moves, plant_save, stored_moves, stored_save }
 
 with test_tabs
 
@@ -21,8 +22,6 @@ fn leave_room(tab: BrowserTab, characters: Int) {
 }
 
 fn make_room(tab: BrowserTab) { tab.store(:local, "filler", none, is_heard: false) }
-
-fn is_warning(tab: BrowserTab) -> Bool { tab.screen().contains("couldn't be saved") }
 
 test "a dismissed warning comes back only once a save has worked and another has failed" {
   set_time_limit(2m)
@@ -46,8 +45,7 @@ test "a dismissed warning comes back only once a save has worked and another has
 
 // Returns a tab in which city 1 waits for room, and hamlet 2 has been won since.
 fn win_while_a_city_waits() -> BrowserTab {
-  tab = open_town("hamlet-2")
-  build(tab, "A1=5")
+  tab = played_in("hamlet-2", "A1=5")
   leave_room(tab, 300)
   tab.click("City")
   build(tab, "B1=5")
@@ -91,8 +89,7 @@ test "whatever the room and the order of play, only what doesn't fit waits, unde
   (room, is_full_at_first) = each((500, true), (700, false), (1100, true), (5000, true))
   var levels = Level.all.map(it => it), rng = random.new(room)
   rng.shuffle(edit levels)
-  tab = open_town("hamlet-2")
-  build(tab, "A1=5")
+  tab = played_in("hamlet-2", "A1=5")
   leave_room(tab, if is_full_at_first { 0 } else { room })
   for level in levels {
     tab.click(level.title)
@@ -119,13 +116,12 @@ test "whatever the room and the order of play, only what doesn't fit waits, unde
 // What was stored before a save is what a tab that has missed it would write back.
 test "a tab puts back its moves if another overwrites them, even ones that left the plan as it was" {
   set_time_limit(2m)
-  tab = open_town("hamlet-2")
-  build(tab, "A1=5")
-  stale = tab.stored(:unsent, "moves")
+  tab = played_in("hamlet-2", "A1=5")
+  stale = stored_moves(tab)
   build(tab, "B1=2")
   is_undone = each(false, true)
   if is_undone { tab.click("Undo") }
-  tab.store(:unsent, "moves", stale)
+  plant_moves(tab, stale)
   tab.reload()
   expect tab.is_enabled("Undo") and tab.is_enabled("Redo") == is_undone
 }
@@ -157,11 +153,10 @@ test "a waiting tab that saves over what it hasn't seen costs no tab a plan, an 
 }
 
 test "a move undoes no move that another tab has saved, though it hasn't yet been heard of" {
-  tab = open_town("hamlet-2")
-  build(tab, "A1=5")
-  save = tab.stored(:unsent, "progress") else ""
+  tab = played_in("hamlet-2", "A1=5")
+  save = stored_save(tab)
   theirs = save.replace(`5,"high":5},{"low":1`, `5,"high":5},{"low":4`)
-  tab.store(:unsent, "progress", theirs, is_heard: false)
+  plant_save(tab, theirs, is_heard: false)
   build(tab, "A2=3")
   tab.reload()
   expect heights(tab).starts_with("5 4–5 3 3 ")
@@ -169,8 +164,7 @@ test "a move undoes no move that another tab has saved, though it hasn't yet bee
 
 test "a plan that takes no more room is saved when there's none to spare" {
   set_time_limit(2m)
-  tab = open_town("hamlet-2")
-  build(tab, "A1=5")
+  tab = played_in("hamlet-2", "A1=5")
   tab.reload()
   leave_room(tab, 0)
   build(tab, "B1=2")
