@@ -1,6 +1,6 @@
 import test_tabs { BrowserTab, css, open_tab }
-import ./playing { build, fresh_hamlet, heights, make_a_move, open_town, played_in }
-import ./saves { is_warning, plant_moves, stored_moves }
+import ./playing { build, fresh_hamlet, has_no_moves, heights, make_a_move, open_town, played_in }
+import ./saves { is_warning }
 
 with test_tabs
 
@@ -41,8 +41,6 @@ test "dragging a thumb past several heights is one change" {
   expect heights(tab) == fresh_hamlet
 }
 
-fn has_no_moves(tab: BrowserTab) -> Bool { tab.is_disabled("Undo") and tab.is_disabled("Redo") }
-
 test "Undo and Redo outlast a reload, and moves in 19 other towns" {
   set_time_limit(3m)
   tab = played_in("hamlet-1", "A1=4 B1=5 A2=2")
@@ -68,25 +66,6 @@ test "starting over can be undone after a change of town" {
   tab = played_in("hamlet-1", "A1=2 B1=3")
   for label in ["Start over", "Village", "Hamlet", "Undo"] { tab.click(label) }
   expect heights(tab) == "2 3 1 1–5 5 1–5 1–5 1–5 1–5"
-}
-
-test "a town's damaged moves are dropped, and cost nothing else" {
-  set_time_limit(2m)
-  tab = played_in("village-1", "A1=4")
-  tab.click("Hamlet")
-  build(tab, "A1=4 B1=5 A2=2")
-  tab.click("Undo")
-  shelf = stored_moves(tab)
-  plant_moves(tab, shelf.replace("[1,5,5]", each("oops", "[1,3,3]")), is_heard: false)
-  tab.reload()
-  expect heights(tab) == "4 5 1 1–5 5 1–5 1–5 1–5 1–5" and has_no_moves(tab)
-  expect tab.count(css(".toast")) == 0
-
-  build(tab, "A2=1")
-  tab.reload()
-  expect tab.is_enabled("Undo") and tab.stored_keys(:unsent) == ["moves", "progress"]
-  tab.click("Village")
-  expect tab.is_enabled("Undo")
 }
 
 test "moves that couldn't be saved stay with their town, and are saved once there's room" {

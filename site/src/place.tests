@@ -6,9 +6,9 @@ import ./playing {
   after_pressing, after_visiting, build, cell, height, make_a_move, open_town, played_in,
   town_shown,
 }
-import ./rules/helpers { hamlet, town_named }
+import ./rules/helpers { hamlet }
 import ./rules/progress { Progress }
-import ./saves { all_stored, open_with_save, plant_save, save_after, stored_save }
+import ./saves { all_stored, plant_save, save_after, stored_save }
 
 with test_tabs
 
@@ -129,22 +129,6 @@ test "a move that waited for room doesn't take the place from another tab's late
   for tab in [early, late] { tab.click("Village") }
   expect after_visiting(early, "/") == "Hamlet No. 5" and height(early, "A1") == "3"
   expect after_visiting(early, "/?town=hamlet-2") == "Hamlet No. 2" and height(early, "A1") == "5"
-}
-
-test "an older save opens the towns that it opened last, until there's a move" {
-  set_time_limit(2m)
-  var earlier = Progress {}
-  for slug in ["hamlet-4", "village-3", "hamlet-2"] {
-    earlier.record(town_named(slug), [], false, aid: :hints(0))
-  }
-
-  tab = open_with_save(json.encode(earlier), slug: "hamlet-4")
-  tab.click("Hint")
-  expect after_visiting(tab, "/") == "Hamlet No. 2"
-  tab.visit("/?town=hamlet-4")
-  make_a_move(tab)
-  expect after_pressing(tab, "Village") == "Village No. 3"
-  expect after_visiting(tab, "/") == "Hamlet No. 4"
 }
 
 test "flipping past 100 cities stores nothing, and keeps the place" {

@@ -29,6 +29,17 @@ pub fn after_visiting(tab: BrowserTab, address: Str) -> Text {
   town_shown(tab)
 }
 
+// What the win message says of the first win.
+pub fn first_win(tab: BrowserTab) -> Text {
+  expect tab.is_visible("The town stands again")
+  tab.texts(css(".record")).join("")
+}
+
+// What the Hamlet button shows, and what it tells a screen reader.
+pub fn win_counts(tab: BrowserTab) -> (Text, Text) {
+  (tab.texts(css(".wins, .unaided")).join(", "), tab.name_of(css(".levels [aria-pressed=true]")))
+}
+
 pub fn cell(name: Str) -> Text { css(".cell[aria-label^='{name}']") }
 
 pub fn heights(tab: BrowserTab) -> Text { tab.texts(css(".cell .height")).join(" ") }
@@ -36,6 +47,8 @@ pub fn heights(tab: BrowserTab) -> Text { tab.texts(css(".cell .height")).join("
 pub fn height(tab: BrowserTab, name: Str) -> Text {
   tab.texts(css(".cell[aria-label^='{name}'] .height")).join("")
 }
+
+pub fn has_no_moves(tab: BrowserTab) -> Bool { tab.is_disabled("Undo") and tab.is_disabled("Redo") }
 
 // Settles some towers, as in "A1=4 B1=5".
 pub fn build(tab: BrowserTab, towers: Str) {

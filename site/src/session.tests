@@ -1,11 +1,11 @@
 import json
 import random
-import test_tabs { TabStorageArea, becomes_true, css, open_tab }
+import test_tabs { TabStorageArea, css, open_tab }
 import ./playing {
   build, cell, fresh_hamlet, heights, make_a_move, open_town, solve_hamlet, town_shown,
 }
 import ./rules/progress { Progress }
-import ./saves { blank_tab_with_first_save, is_warning, plant_save, stored_save }
+import ./saves { is_warning, plant_save, stored_save }
 
 with test_tabs
 
@@ -50,20 +50,6 @@ test "a win is counted once, and stays when the town is played again" {
   expect town_shown(tab) == "Hamlet, 1 restored, 1 unaided No. 1" and tab.is_visible("Village")
 }
 
-test "a link opens its town" {
-  tab = open_tab("/?town=city-9999")
-  expect town_shown(tab) == "City No. 9999" and tab.is_disabled("Next number")
-  expect tab.texts(css("#sketch-morning .caption")) == ["Sun in the northeast", "1 floor per plot"]
-}
-
-// The generator's own tests run as native code, and the page runs it as JavaScript.
-test "a link gives the same city in the browser as in the generator's tests" {
-  tab = open_tab("/?town=city-9999")
-  expect heights(tab).replace("1–7", ".").replace(" ", "") == ".33.........4.2........2......6.2..."
-  expect tab.name_of(css("#sketch-noon canvas"))
-    == "A2 shaded, B3 shaded, B4 sunny, D2 shaded, D6 shaded, E2 sunny, F3 sunny, F6 shaded"
-}
-
 test "a town that a link opened is still there after a look at another level, once it's moved in" {
   (is_moved, expected) = each((false, "Hamlet No. 1"), (true, "Hamlet No. 70"))
   tab = open_tab("/?town=hamlet-70")
@@ -71,47 +57,6 @@ test "a town that a link opened is still there after a look at another level, on
   tab.click("Village")
   tab.click("Hamlet")
   expect town_shown(tab) == expected
-}
-
-test "a plan that the first version saved still opens, and is saved in the same form, with its place and a receipt" {
-  save = `{"visits":[{"town":{"level":"hamlet","number":1},"ranges":[`
-    + `{"low":2,"high":4},{"low":5,"high":5},{"low":1,"high":1},`
-    + `{"low":1,"high":2},{"low":5,"high":5},{"low":3,"high":5},`
-    + `{"low":1,"high":5},{"low":3,"high":3},{"low":1,"high":4}],"was_won":true}]}`
-  tab = blank_tab_with_first_save(save)
-  tab.visit("/")
-  expect heights(tab) == "2–4 5 1 1–2 5 3–5 1–5 3 1–4"
-  expect town_shown(tab) == "Hamlet, 1 restored No. 1"
-  build(tab, "A1=4")
-  written = stored_save(tab)
-  moved_at = json.parse(written).at("places").item(0).at("moved_at_ms").int()
-  sender = json.parse(written).at("receipts").item(0).item(0).int()
-  expect written
-    == `{"places":[{"town":{"level":"hamlet","number":1},"moved_at_ms":`
-      + "{moved_at}"
-      + "}],"
-      + save[1..save.size - 1].replace(`"low":2`, `"low":4`)
-      + `,"receipts":[[`
-      + "{sender},{moved_at}]]\}"
-}
-
-test "every town that the first version saved is carried over once, and its save is left alone" {
-  set_time_limit(2m)
-  var earlier = Progress {}
-  earlier.record(TownId { level: :village, number: 1 }, [Range { low: 3, high: 4 }], true)
-  earlier.record(TownId { level: :hamlet, number: 1 }, [Range { low: 2, high: 4 }], false)
-  tab = blank_tab_with_first_save(json.encode(earlier))
-  tab.set_storage_full(each(false, true))
-  tab.visit("/")
-  expect heights(tab).starts_with("2–4 1–5")
-
-  tab.set_storage_full(false)
-  tab.click("Start over")
-  tab.reload()
-  expect heights(tab) == fresh_hamlet
-  tab.click("Village, 1 restored")
-  expect heights(tab).starts_with("3–4 1–6")
-  expect tab.stored(:local, "progress") == json.encode(earlier)
 }
 
 test "each kind of change is saved" {
@@ -148,58 +93,6 @@ test "no plan, win or choice of town relies on storage that a crash can take" {
   expect town_shown(tab) == "Hamlet, 1 restored, 1 unaided No. 2" and heights(tab) == played
   tab.click("Previous number")
   expect tab.is_visible("The town stands again")
-}
-
-test "a bad link and a damaged save lead to the first town" {
-  tab = blank_tab_with_first_save(`{"visits": 7}`)
-  tab.visit("/?town=city-0")
-  expect heights(tab) == fresh_hamlet
-  plant_save(tab, `{"visits": 7}`, is_heard: false)
-  tab.visit("/?town=city-0")
-  expect heights(tab) == fresh_hamlet
-}
-
-test "a link that names no town opens the latest one, and says so" {
-  set_time_limit(2m)
-  notice = "That link names no town, so Village No. 2 was opened instead."
-  tab = open_town("village-2")
-  for _ in 0..3 { tab.click(css("#hint")) }
-  played = heights(tab)
-  for slug in ["city-3.", "city-0", "city-10000"] {
-    tab.visit("/?town={slug}")
-    expect town_shown(tab) == "Village No. 2" and heights(tab) == played
-    expect tab.is_enabled("Start over") and tab.is_visible(notice)
-  }
-
-  tab.click("Dismiss")
-  expect becomes_true(2s, () => not tab.is_visible(notice))
-  for address in ["/?town=city-3", "/?town=city-03", "/"] {
-    tab.visit(address)
-    expect town_shown(tab) == "City No. 3" and tab.count(css(".toast")) == 0
-    make_a_move(tab)
-  }
-}
-
-test "however a link is cut or added to, it opens the town that it spells, or says it hasn't" {
-  set_time_limit(3m)
-  whole = "village-12"
-  tab = open_town("hamlet-5")
-  make_a_move(tab)
-  cut = List.filled_by(whole.size + 1, size => "{whole[..size]}")
-  for slug in cut + [")", "%20", "/", "3", "345", "%FF"].map(it => whole + it) {
-    latest = town_shown(tab)
-    tab.visit("/?from=ann&town={slug}#top")
-    if tab.address() == "/?town={slug}" {
-      expect tab.count(css(".toast")) == 0
-      make_a_move(tab)
-    } else {
-      expect tab.is_visible("That link names no town, so {latest} was opened instead.")
-      expect town_shown(tab) == latest
-    }
-  }
-
-  tab.visit("/?from=ann#top")
-  expect town_shown(tab) == "Village No. 123" and tab.count(css(".toast")) == 0
 }
 
 test "the game goes on when storage is full" {

@@ -1,6 +1,9 @@
+// Saves and moves that can't be read, in whole or in part.
 import test_tabs { css, wait }
-import ./playing { build, fresh_hamlet, heights, open_town, town_shown }
-import ./saves { blank_tab_with_first_save, open_with_save, plant_save, stored_save }
+import ./playing { build, fresh_hamlet, has_no_moves, heights, open_town, played_in, town_shown }
+import ./saves {
+  blank_tab_with_first_save, open_with_save, plant_moves, plant_save, stored_moves, stored_save,
+}
 
 with test_tabs
 
@@ -67,6 +70,15 @@ test "the first version's save may have a damaged town too" {
   expect tab.is_visible("Hamlet, 1 restored") and not tab.is_visible(damage_notice)
 }
 
+test "a bad link and a damaged save lead to the first town" {
+  tab = blank_tab_with_first_save(`{"visits": 7}`)
+  tab.visit("/?town=city-0")
+  expect heights(tab) == fresh_hamlet
+  plant_save(tab, `{"visits": 7}`, is_heard: false)
+  tab.visit("/?town=city-0")
+  expect heights(tab) == fresh_hamlet
+}
+
 test "damage that comes during play is reported once, even if storage is full" {
   set_time_limit(2m)
   save = save_of([won_hamlet, damaged_village])
@@ -93,4 +105,23 @@ test "damage that there was no room to mend is mended at the next change of town
   tab.click("Village")
   tab.reload()
   expect tab.is_visible("Hamlet, 1 restored") and not tab.is_visible(damage_notice)
+}
+
+test "a town's damaged moves are dropped, and cost nothing else" {
+  set_time_limit(2m)
+  tab = played_in("village-1", "A1=4")
+  tab.click("Hamlet")
+  build(tab, "A1=4 B1=5 A2=2")
+  tab.click("Undo")
+  shelf = stored_moves(tab)
+  plant_moves(tab, shelf.replace("[1,5,5]", each("oops", "[1,3,3]")), is_heard: false)
+  tab.reload()
+  expect heights(tab) == "4 5 1 1–5 5 1–5 1–5 1–5 1–5" and has_no_moves(tab)
+  expect tab.count(css(".toast")) == 0
+
+  build(tab, "A2=1")
+  tab.reload()
+  expect tab.is_enabled("Undo") and tab.stored_keys(:unsent) == ["moves", "progress"]
+  tab.click("Village")
+  expect tab.is_enabled("Undo")
 }
