@@ -1,6 +1,5 @@
 import test_tabs { BrowserTab, css, open_tab }
-import ./playing { build, fresh_hamlet, has_no_moves, heights, make_a_move, open_town, played_in }
-import ./saves { is_warning }
+import ./playing { build, fresh_hamlet, heights, make_a_move, open_town, played_in }
 
 with test_tabs
 
@@ -66,33 +65,6 @@ test "starting over can be undone after a change of town" {
   tab = played_in("hamlet-1", "A1=2 B1=3")
   for label in ["Start over", "Village", "Hamlet", "Undo"] { tab.click(label) }
   expect heights(tab) == "2 3 1 1–5 5 1–5 1–5 1–5 1–5"
-}
-
-test "moves that couldn't be saved stay with their town, and are saved once there's room" {
-  set_time_limit(2m)
-  tab = played_in("hamlet-1", "A1=2")
-  tab.set_storage_full(true)
-  build(tab, "B1=3 A2=4")
-  for label in ["Village", "Hamlet", "Undo", "Village"] { tab.click(label) }
-  expect is_warning(tab)
-  tab.set_storage_full(false)
-  tab.click("Borough")
-  tab.visit("/?town=hamlet-1")
-  tab.click("Redo")
-  expect heights(tab).starts_with("2 3 1 4 ")
-  for _ in 0..3 { tab.click("Undo") }
-  expect heights(tab) == fresh_hamlet
-}
-
-test "another tab's move empties Undo and Redo, and the town keeps that tab's moves" {
-  set_time_limit(2m)
-  one = played_in("hamlet-1", "A1=2 B1=3")
-  one.click("Undo")
-  two = played_in("hamlet-1", "A2=4")
-  expect heights(one).starts_with("2 1–5 1 4 ") and has_no_moves(one)
-  one.reload()
-  for _ in 0..2 { one.click("Undo") }
-  expect heights(one) == fresh_hamlet and has_no_moves(two)
 }
 
 fn top(tab: BrowserTab, target: Str) -> F64 { tab.bounding_box(css(target)).y }

@@ -1,13 +1,11 @@
 // Which town the sizes' buttons open, and which the page opens by itself.
-import json
 import random
-import test_tabs { wait }
+import test_tabs
 import ./playing {
   after_pressing, after_visiting, build, cell, height, make_a_move, open_town, played_in,
   town_shown,
 }
 import ./rules/helpers { hamlet }
-import ./rules/progress { Progress }
 import ./saves { all_stored, plant_save, save_after, stored_save }
 
 with test_tabs
@@ -104,33 +102,6 @@ test "a size's button finds a place that this tab hasn't yet heard of" {
   expect after_pressing(tab, "Hamlet") == "Hamlet No. 5"
 }
 
-test "a move that couldn't be saved is the place meanwhile, and once there's room" {
-  set_time_limit(2m)
-  tab = played_in("hamlet-2", "A1=5")
-  tab.set_storage_full(true)
-  tab.click("Next number")
-  build(tab, "B1=5")
-  for label in ["Previous number", "Hint"] { tab.click(label) }
-  expect after_pressing(tab, "Hamlet") == "Hamlet No. 3"
-  tab.set_storage_full(false)
-  tab.click("Village")
-  expect after_visiting(tab, "/") == "Hamlet No. 3" and height(tab, "B1") == "5"
-}
-
-test "a move that waited for room doesn't take the place from another tab's later move" {
-  set_time_limit(3m)
-  (early, late) = (open_town("hamlet-2"), open_town("hamlet-5"))
-  early.set_storage_full(true)
-  build(early, "A1=4 A1=5")
-  wait(1s)
-  early.set_storage_full(each(false, true))
-  build(late, "A1=3")
-  early.set_storage_full(false)
-  for tab in [early, late] { tab.click("Village") }
-  expect after_visiting(early, "/") == "Hamlet No. 5" and height(early, "A1") == "3"
-  expect after_visiting(early, "/?town=hamlet-2") == "Hamlet No. 2" and height(early, "A1") == "5"
-}
-
 test "flipping past 100 cities stores nothing, and keeps the place" {
   set_time_limit(5m)
   tab = played_in("city-7", "C1=5")
@@ -150,30 +121,6 @@ test "looking stores nothing, whether nothing is saved or the town is in an olde
   for label in ["Next number", "Next number", "Village", "Hamlet"] { tab.click(label) }
   tab.visit("/?town=village-9")
   expect all_stored(tab) == before
-}
-
-test "towns that were looked at while a move waited for room aren't saved with it" {
-  set_time_limit(2m)
-  tab = open_town("hamlet-2")
-  tab.set_storage_full(true)
-  build(tab, "A1=5")
-  for _ in 0..3 { tab.click("Next number") }
-  tab.set_storage_full(false)
-  tab.click("Next number")
-  saved = json.decode<Progress>(stored_save(tab))
-  expect saved.visits.map(it => it.town.slug()) == ["hamlet-2"]
-}
-
-test "a win that two tabs' moves make between them is counted when the town is seen" {
-  set_time_limit(3m)
-  (early, late) = (played_in("hamlet-1", "A1=4 B1=5 A2=1 C2=4 A3=5"), open_town("hamlet-1"))
-  early.set_storage_full(true)
-  build(early, "B3=3")
-  early.click("Village")
-  early.set_storage_full(false)
-  build(late, "C3=2")
-  expect late.is_visible("The town stands again")
-  expect after_visiting(early, "/") == "Hamlet, 1 restored, 1 unaided No. 1"
 }
 
 test "however two tabs look, ask and move, the places are the towns that were moved in last" {

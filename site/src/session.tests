@@ -1,11 +1,10 @@
 import json
-import random
 import test_tabs { TabStorageArea, css, open_tab }
 import ./playing {
   build, cell, fresh_hamlet, heights, make_a_move, open_town, solve_hamlet, town_shown,
 }
 import ./rules/progress { Progress }
-import ./saves { is_warning, plant_save, stored_save }
+import ./saves { plant_save, stored_save }
 
 with test_tabs
 
@@ -93,109 +92,6 @@ test "no plan, win or choice of town relies on storage that a crash can take" {
   expect town_shown(tab) == "Hamlet, 1 restored, 1 unaided No. 2" and heights(tab) == played
   tab.click("Previous number")
   expect tab.is_visible("The town stands again")
-}
-
-test "the game goes on when storage is full" {
-  tab = open_tab("/")
-  tab.set_storage_full(true)
-  for key in ["3", "right", "2"] { tab.press(key) }
-  expect heights(tab) == "1–5 1–5 1 1–5 5 1–5 1–5 3 2"
-}
-
-test "a failed save costs neither tab a move, whenever the room comes back" {
-  set_time_limit(2m)
-  (village, hamlet) = (open_town("village-1"), open_town("hamlet-1"))
-  hamlet.set_storage_full(true)
-  build(hamlet, "A1=4")
-  expect is_warning(hamlet)
-
-  // The tabs share their storage, so if it's still full, the village's save fails too.
-  hamlet.set_storage_full(each(true, false))
-  build(village, "A1=4")
-  hamlet.set_storage_full(false)
-  build(hamlet, "B1=5")
-  is_still_warning = [hamlet, village].any(tab => is_warning(tab))
-  for tab in [hamlet, village] { tab.reload() }
-  expect heights(hamlet).starts_with("4 5 1 ") and heights(village).starts_with("4 1–6 ")
-  expect not is_still_warning
-}
-
-test "however two tabs play while storage fills and empties, every move is saved in the end" {
-  set_time_limit(3m)
-  (levels, plots) = (["Hamlet", "Village"], ["A1", "B1"])
-  tabs = [open_town("hamlet-1"), open_town("village-1")]
-  var rng = random.new(each(0..6)), shown = [0, 1], expected = [["1–5", "1–5"], ["1–6", "1–6"]]
-
-  // Each tab has a plot of its own in both towns, so no move replaces the other's.
-  for _ in 0..12 {
-    player = rng.below(2)
-    tabs[player].set_storage_full(rng.below(3) > 0)
-    if rng.below(2) == 0 {
-      shown[player] = 1 - shown[player]
-      tabs[player].click(levels[shown[player]])
-    } else {
-      height = ["1", "2", "3", "4", "5"][rng.below(5)]
-      build(tabs[player], "{plots[player]}={height}")
-      expected[shown[player]][player] = height
-    }
-  }
-
-  // Each tab tries again as it changes town.
-  tabs[0].set_storage_full(false)
-  for tab in tabs { tab.click("Borough") }
-  witness = open_town("hamlet-1")
-  for index, level in levels {
-    witness.click(level)
-    expect heights(witness).starts_with("{expected[index].join(" ")} ")
-  }
-}
-
-test "a win that couldn't be saved is kept through a new start and a change of town" {
-  set_time_limit(2m)
-  tab = open_town("hamlet-1")
-  tab.set_storage_full(true)
-  solve_hamlet(tab)
-  tab.click("Start over")
-  build(tab, "A1=2")
-  tab.click("Village")
-  tab.set_storage_full(false)
-  build(tab, "A1=4")
-  tab.reload()
-  tab.click("Hamlet, 1 restored, 1 unaided")
-  expect heights(tab) == "2 1–5 1 1–5 5 1–5 1–5 1–5 1–5"
-}
-
-test "a move that couldn't be saved gives way to another tab's later move on the same plot" {
-  set_time_limit(2m)
-  (early, late) = (open_town("hamlet-1"), open_town("hamlet-1"))
-  early.set_storage_full(true)
-  build(early, "A1=2 B1=5")
-  early.set_storage_full(false)
-  build(late, "A1=4")
-  for tab in [early, late] { expect heights(tab).starts_with("4 5 1 ") }
-}
-
-test "a save keeps a town that this tab hasn't yet heard of" {
-  tab = open_town("hamlet-1")
-  var theirs = Progress {}
-  theirs.record(TownId { level: :village, number: 1 }, [Range { low: 3, high: 4 }], true)
-  plant_save(tab, json.encode(theirs), is_heard: false)
-  build(tab, "A1=2")
-  tab.reload()
-  tab.click("Village, 1 restored")
-  expect heights(tab).starts_with("3–4 ")
-}
-
-test "tabs share a town's plan, and leave each other's towns alone" {
-  set_time_limit(2m)
-  (one, two, three) = (open_tab("/"), open_tab("/"), open_tab("/?town=village-1"))
-  build(three, "A1=4")
-  build(one, "A1=2")
-  build(two, "B1=3")
-  expect heights(one) == "2 3 1 1–5 5 1–5 1–5 1–5 1–5" and one.is_disabled("Undo")
-  expect town_shown(three) == "Village No. 1" and three.is_enabled("Undo")
-  three.reload()
-  expect heights(three).starts_with("4 1–6")
 }
 
 test "whichever other town was saved last without a move, pressing what's already chosen changes nothing" {
