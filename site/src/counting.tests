@@ -1,7 +1,7 @@
 // How hints are counted, as the win message and the sizes' buttons report it.
 import json
-import test_tabs { css }
-import ./playing { first_win, open_town, played_in, solve_hamlet, win_counts }
+import test_tabs { css, open_tab }
+import ./playing { first_win, open_town, played_in, solve_hamlet, town_shown, win_counts }
 import ./rules/level { Level, TownId }
 import ./rules/progress { Progress }
 import ./saves { plant_save }
@@ -29,6 +29,14 @@ test "a win by hand is unaided for good, whatever Undo, red marks and later hint
   tab.reload()
   expect first_win(tab) == "First restored unaided"
   expect win_counts(tab) == ("1, 1 unaided", "Hamlet, 1 restored, 1 unaided")
+}
+
+test "a win is counted once, and stays when the town is played again" {
+  set_time_limit(2m)
+  tab = open_tab("/")
+  solve_hamlet(tab)
+  for label in ["Undo", "Redo", "Next town", "Previous number", "Start over"] { tab.click(label) }
+  expect town_shown(tab) == "Hamlet, 1 restored, 1 unaided No. 1" and tab.is_visible("Village")
 }
 
 test "every size's counts fit a phone" {

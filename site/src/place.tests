@@ -1,11 +1,14 @@
 // Which town the sizes' buttons open, and which the page opens by itself.
+import json
 import random
-import test_tabs
+import test_tabs { css, open_tab }
 import ./playing {
-  after_pressing, after_visiting, build, cell, height, make_a_move, open_town, played_in,
+  after_pressing, after_visiting, build, cell, height, heights, make_a_move, open_town, played_in,
   town_shown,
 }
 import ./rules/helpers { hamlet }
+import ./rules/level { Level, TownId }
+import ./rules/progress { Progress }
 import ./saves { all_stored, plant_save, save_after, stored_save }
 
 with test_tabs
@@ -30,6 +33,15 @@ test "a move in a linked town makes it the place, and the earlier place keeps it
   tab.click("Hamlet")
   expect after_pressing(tab, "City") == "City No. 1" and height(tab, "B1") == "5"
   expect after_visiting(tab, "/?town=city-7") == "City No. 7" and height(tab, "C1") == "5"
+}
+
+test "a town that a link opened is still there after a look at another level, once it's moved in" {
+  (is_moved, expected) = each((false, "Hamlet No. 1"), (true, "Hamlet No. 70"))
+  tab = open_tab("/?town=hamlet-70")
+  if is_moved { make_a_move(tab) }
+  tab.click("Village")
+  tab.click("Hamlet")
+  expect town_shown(tab) == expected
 }
 
 test "an address that names no town opens the latest place of any size" {
@@ -85,6 +97,44 @@ test "a hint gives no place to a size that has none" {
   tab.click("Hint")
   expect after_visiting(tab, "/") == "Hamlet No. 1"
   expect after_pressing(tab, "Village") == "Village No. 1"
+}
+
+test "choosing the level that's open loses nothing" {
+  tab = open_tab("/")
+  build(tab, "A1=2")
+  tab.click("Hamlet")
+  expect tab.is_enabled("Undo") and tab.is_disabled("Previous number")
+}
+
+test "choosing the level that's open loses nothing, though another tab has another town of it" {
+  set_time_limit(2m)
+  tab = open_tab("/")
+  build(tab, "A1=2")
+  tab.click("Start over")
+  _ = open_tab("/?town=hamlet-7")
+  tab.click("Hamlet")
+  expect town_shown(tab) == "Hamlet No. 1"
+  tab.click("Undo")
+  expect heights(tab) == "2 1–5 1 1–5 5 1–5 1–5 1–5 1–5"
+}
+
+test "whichever other town was saved last without a move, pressing what's already chosen changes nothing" {
+  set_time_limit(3m)
+  here = each(Level.hamlet, Level.village, Level.borough, Level.city)
+  tab = open_town("{here.name}-2")
+  for _ in 0..3 { tab.click(css("#hint")) }
+  expect tab.is_enabled("Undo")
+
+  before = tab.screen()
+  for elsewhere in Level.all {
+    var theirs = json.decode<Progress>(stored_save(tab))
+    theirs.record(TownId { level: elsewhere, number: 3 }, [], false)
+    plant_save(tab, json.encode(theirs))
+    for group in [".levels", ".sketches", ".board"] {
+      tab.click(css("{group} [aria-pressed=true]"))
+      expect tab.screen() == before
+    }
+  }
 }
 
 test "another tab's move changes the place, but not the town that's open" {
