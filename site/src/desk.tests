@@ -1,23 +1,7 @@
-import test_tabs { BrowserTab, css, open_tab }
-import ./playing { fresh_hamlet, heights, open_town }
+import test_tabs { BrowserTab, css }
+import ./playing { open_town }
 
 with test_tabs
-
-test "dragging a thumb past several heights is one change" {
-  tab = open_tab("/")
-  thumb = tab.bounding_box("At least")
-  step = tab.bounding_box("Exactly 2").x - tab.bounding_box("Exactly 1").x
-  tab.point_at(css(".thumbs"), 8.0, thumb.height / 2.0)
-  tab.pointer_down()
-  for steps in [1.0, 2.0, 3.0] {
-    tab.point_at(css(".thumbs"), 8.0 + steps * step, thumb.height / 2.0)
-  }
-
-  tab.pointer_up()
-  expect heights(tab) == "1–5 1–5 1 1–5 5 1–5 1–5 4–5 1–5"
-  tab.click("Undo")
-  expect heights(tab) == fresh_hamlet
-}
 
 fn top(tab: BrowserTab, target: Str) -> F64 { tab.bounding_box(css(target)).y }
 

@@ -34,14 +34,3 @@ test "one thumb can't pass the other" {
   tab.press_in("At least", "end")
   expect heights(tab) == "1–5 1–5 1 1–5 5 1–5 1–5 2 1–5"
 }
-
-test "after an interrupted drag, the thumbs still agree with the plan" {
-  tab = open_tab("/")
-  step = tab.bounding_box("Exactly 2").x - tab.bounding_box("Exactly 1").x
-  middle = tab.bounding_box("At least").height / 2.0
-  tab.finger_down(css(".thumbs"), 8.0, middle)
-  tab.finger_move(css(".thumbs"), 8.0 + 2.0 * step, middle)
-  expect tab.value("At least") == "3"
-  tab.cancel_touch()
-  expect tab.value("At least") == "1" and heights(tab) == fresh_hamlet
-}

@@ -1,7 +1,7 @@
-// What a finger does to the sliders, and that it does nothing else while it scrolls the page.
+// What a finger and a mouse do to the sliders, and that a finger which scrolls does nothing else.
 import random
-import test_tabs { BrowserTab, css }
-import ./playing { build, cell, height, open_town, town_shown }
+import test_tabs { BrowserTab, css, open_tab }
+import ./playing { build, cell, fresh_hamlet, height, heights, open_town, town_shown }
 import ./saves { all_stored, stored_save }
 
 with test_tabs
@@ -88,34 +88,49 @@ test "wherever a scroll begins, and however it slants, it changes nothing that's
 
 type Pointer = finger | mouse
 
-// The spot on the thumbs' line that's under a height's button, measured within both.
-fn spot(tab: BrowserTab, floors: Int) -> (F64, F64) {
-  (scale, button) = (tab.bounding_box(css(".scale")), tab.bounding_box("Exactly {floors}"))
-  (button.x + button.width / 2.0 - scale.x, scale.height - 12.0)
+// How many pixels a thumb's middle is from its height. A tap aims at neither thumb.
+table Thumb | offset: F64 {
+  lower     | -8.0
+  upper     | 8.0
+  neither   | 0.0
 }
 
-const lower = -8.0
-const upper = 8.0
+const scale = css(".scale")
 
-// `side` is how far the thumb's middle is from its height.
-fn drag(tab: BrowserTab, pointer: Pointer, side: F64, from: Int, to: Int) {
-  ((start, y), (end, _)) = (spot(tab, from), spot(tab, to))
+// Where on the scale a thumb is when it's at this height, which is under the height's button.
+fn spot(tab: BrowserTab, thumb: Thumb, floors: Int) -> (F64, F64) {
+  (whole, button) = (tab.bounding_box(scale), tab.bounding_box("Exactly {floors}"))
+  (button.x + button.width / 2.0 - whole.x + thumb.offset, whole.height - 12.0)
+}
+
+fn hold(tab: BrowserTab, pointer: Pointer, thumb: Thumb, floors: Int) {
+  (x, y) = spot(tab, thumb, floors)
   match pointer {
-    :finger => {
-      tab.finger_down(css(".scale"), start + side, y)
-      if to != from { tab.finger_move(css(".scale"), end + side, y) }
-      tab.finger_up()
-    }
+    :finger => tab.finger_down(scale, x, y)
     :mouse => {
-      tab.point_at(css(".scale"), start + side, y)
+      tab.point_at(scale, x, y)
       tab.pointer_down()
-      tab.point_at(css(".scale"), end + side, y)
-      tab.pointer_up()
     }
   }
 }
 
-fn tap(tab: BrowserTab, pointer: Pointer, floors: Int) { drag(tab, pointer, 0.0, floors, floors) }
+fn slide(tab: BrowserTab, pointer: Pointer, thumb: Thumb, floors: Int, above: F64 = 0.0) {
+  (x, y) = spot(tab, thumb, floors)
+  match pointer {
+    :finger => tab.finger_move(scale, x, y - above)
+    :mouse => tab.point_at(scale, x, y - above)
+  }
+}
+
+fn drag(tab: BrowserTab, pointer: Pointer, thumb: Thumb, from: Int, to: Int) {
+  hold(tab, pointer, thumb, from)
+  if pointer == :mouse or to != from { slide(tab, pointer, thumb, to) }
+  if pointer == :mouse { tab.pointer_up() } else { tab.finger_up() }
+}
+
+fn tap(tab: BrowserTab, pointer: Pointer, floors: Int) {
+  drag(tab, pointer, :neither, floors, floors)
+}
 
 fn at_plot(name: Str) -> BrowserTab {
   tab = on_a_phone("city-7")
@@ -127,12 +142,12 @@ fn at_plot(name: Str) -> BrowserTab {
 test "a finger drags the lower thumb up to the upper one in one move, and a tap moves the nearer" {
   set_time_limit(2m)
   tab = at_plot("C1")
-  drag(tab, :finger, lower, 1, 7)
+  drag(tab, :finger, :lower, 1, 7)
   expect height(tab, "C1") == "7"
   tab.click("Undo")
   expect height(tab, "C1") == "1–7" and tab.is_disabled("Undo")
-  drag(tab, :finger, upper, 7, 2)
-  drag(tab, :finger, lower, 1, 2)
+  drag(tab, :finger, :upper, 7, 2)
+  drag(tab, :finger, :lower, 1, 2)
   expect height(tab, "C1") == "2"
   tab.click("Erase")
   tap(tab, :finger, 6)
@@ -144,25 +159,42 @@ test "a finger drags the lower thumb after the mouse has moved the upper one" {
   tab = at_plot("C1")
   tap(tab, :mouse, 6)
   expect height(tab, "C1") == "1–6"
-  drag(tab, :finger, lower, 1, 3)
+  drag(tab, :finger, :lower, 1, 3)
   expect height(tab, "C1") == "3–6"
+}
+
+test "dragging a thumb past several heights is one change" {
+  tab = open_tab("/")
+  hold(tab, :mouse, :lower, 1)
+  for floors in 2..=4 { slide(tab, :mouse, :lower, floors) }
+  tab.pointer_up()
+  expect heights(tab) == "1–5 1–5 1 1–5 5 1–5 1–5 4–5 1–5"
+  tab.click("Undo")
+  expect heights(tab) == fresh_hamlet
 }
 
 test "the mouse keeps hold of a thumb though it drifts far from the line, and that's one move" {
   set_time_limit(2m)
   tab = open_town("city-7")
   tab.click(cell("C1"))
-  (start, y) = spot(tab, 1)
-  tab.point_at(css(".scale"), start + lower, y)
-  tab.pointer_down()
+  hold(tab, :mouse, :lower, 1)
   for (floors, above) in [(2, 80.0), (3, 160.0), (4, 250.0)] {
-    tab.point_at(css(".scale"), spot(tab, floors).0 + lower, y - above)
+    slide(tab, :mouse, :lower, floors, above: above)
   }
 
   tab.pointer_up()
   expect height(tab, "C1") == "4–7"
   tab.click("Undo")
   expect height(tab, "C1") == "1–7" and tab.is_disabled("Undo")
+}
+
+test "after an interrupted drag, the thumbs still agree with the plan" {
+  tab = open_tab("/")
+  hold(tab, :finger, :lower, 1)
+  slide(tab, :finger, :lower, 3)
+  expect tab.value("At least") == "3"
+  tab.cancel_touch()
+  expect tab.value("At least") == "1" and heights(tab) == fresh_hamlet
 }
 
 test "whatever was used last, a thumb goes where it's dragged as far as the other, in one move" {
@@ -173,7 +205,13 @@ test "whatever was used last, a thumb goes where it's dragged as far as the othe
     (low, high) = ranges[ranges.size - 1]
     (pointer, to) = (if rng.below(3) == 0 { Pointer.mouse } else { :finger }, 1 + rng.below(7))
     is_lower = rng.below(2) == 0
-    drag(tab, pointer, if is_lower { lower } else { upper }, if is_lower { low } else { high }, to)
+    drag(
+      tab,
+      pointer,
+      if is_lower { :lower } else { :upper },
+      if is_lower { low } else { high },
+      to,
+    )
     next = if is_lower { (min(to, high), high) } else { (low, max(to, low)) }
     expect thumbs(tab) == "{next.0} to {next.1}"
     if next != (low, high) { ranges.push(next) }
