@@ -21,5 +21,5 @@ h3 { font: 600 1.05rem / 1.75rem var(--font-heading); }
 .floor[aria-pressed="true"] { background: var(--paper); color: var(--sepia); }
 .floor:hover { border-color: var(--gold); }
 
-/* This lines the thumbs' inner edges up with the middles of the buttons. */
-.thumbs { grid-column: 1 / -1; margin-inline: calc(50% / var(--count) - 16px); }
+/* editor.stet sets both variables. This lines the thumbs' inner edges up with the buttons' middles. */
+.thumbs { grid-column: 1 / -1; margin-inline: calc(50% / var(--count) - var(--thumb-width)); }

@@ -6,6 +6,19 @@ import ./session
 import ./track { Track }
 import ./wording { floors_in }
 
+// In pixels. A thumb points with its inner edge, so the heights begin a whole thumb in from each
+// end of the line. editor.css and the range slider both get this as --thumb-width.
+const thumb_width = 16.0
+
+// The range slider has a type of its own for a range.
+fn thumbs_at(range: Range) -> range_slider.Range {
+  range_slider.Range { low: range.low, high: range.high }
+}
+
+fn range_between(thumbs: range_slider.Range) -> Range {
+  Range { low: thumbs.low, high: thumbs.high }
+}
+
 pub view Editor() {
   live plot = session.selected
   live range = session.current.plan.at(@plot)
@@ -22,9 +35,8 @@ pub view Editor() {
 
 view Controls(plot: Plot, range: Range) {
   // The thumbs run ahead of the plan while they're dragged, so that a drag is one change.
-  var thumbs = range_slider.Range { low: range.low, high: range.high }
+  var thumbs = thumbs_at(range)
   var holds_lower = false
-  live shown = Range { low: @thumbs.low, high: @thumbs.high }
   live tallest = session.evidence.tallest
 
   task follow_plan {
@@ -33,9 +45,9 @@ view Controls(plot: Plot, range: Range) {
     show_plan()
   }
 
-  fn show_plan() {
-    @thumbs = range_slider.Range { low: range.low, high: range.high }
-  }
+  fn show_plan() { @thumbs = thumbs_at(range) }
+
+  fn change_plan() { session.set_range(plot, range_between(@thumbs)) }
 
   fn floors_at(share: F64) -> F64 { 1.0 + share * F64(@tallest - 1) }
 
@@ -54,7 +66,7 @@ view Controls(plot: Plot, range: Range) {
   }
 
   <div class="row">
-    <h3>"{plot.name()} has {floors_in(@shown)}"</h3>
+    <h3>"{plot.name()} has {floors_in(range_between(@thumbs))}"</h3>
     // A screen reader announces a status only if it was there before its words.
     <span class="wait" role="status">
       if session.awaited is some(bound) {
@@ -73,9 +85,9 @@ view Controls(plot: Plot, range: Range) {
     for height in 1..=@tallest {
       <button
         class="plain floor"
-        class.possible={@shown.has(height)}
+        class.possible={@thumbs.low <= height <= @thumbs.high}
         aria-label="Exactly {height}"
-        aria-pressed={@shown == exactly(height)}
+        aria-pressed={@thumbs == thumbs_at(exactly(height))}
         on.click={session.set_range(plot, exactly(height))}
       >
         "{height}"
@@ -83,10 +95,11 @@ view Controls(plot: Plot, range: Range) {
     }
     <Track
       class="thumbs"
-      inset={16.0}
+      style.--thumb-width="{thumb_width}px"
+      inset={thumb_width}
       on.grab={grab(value)}
       on.slide={slide(value)}
-      on.drop={session.set_range(plot, @shown)}
+      on.drop={change_plan()}
       on.cancel={show_plan()}
     >
       <range_slider.Slider
@@ -96,7 +109,7 @@ view Controls(plot: Plot, range: Range) {
         min={1}
         max={@tallest}
         value={edit @thumbs}
-        on.change={session.set_range(plot, @shown)}
+        on.change={change_plan()}
       />
     </Track>
   </div>

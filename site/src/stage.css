@@ -29,7 +29,8 @@ li::before {
 .sunny::before { background: var(--gold); }
 .shaded::before { background: #5f68a6; }
 
-.track { --thumb: 24px; position: relative; }
+/* stage.stet sets --thumb here. */
+.sun { position: relative; }
 
 input {
   position: relative;

@@ -9,6 +9,10 @@ import ./session
 import ./track { Track }
 import ./wording
 
+// In pixels. The sun points with its middle, so the day begins half a thumb in from each end of the
+// line. stage.css gets this as --thumb.
+const thumb_width = 24.0
+
 live sun_now = session.season.sun_at(session.time)
 
 live lights =
@@ -27,8 +31,9 @@ pub view Stage() {
     <p class="time">{wording.time_of_day(session.time)}</p>
   </div>
   <Track
-    class="track"
-    inset={12.0}
+    class="sun"
+    style.--thumb="{thumb_width}px"
+    inset={thumb_width / 2.0}
     on.grab={
       @grabbed_at = session.time
       Window.focus("sun")

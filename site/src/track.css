@@ -1,2 +1,2 @@
-.grip { cursor: pointer; touch-action: pan-y pinch-zoom; -webkit-tap-highlight-color: transparent; }
-.grip :global(*) { pointer-events: none; }
+.track { cursor: pointer; touch-action: pan-y pinch-zoom; -webkit-tap-highlight-color: transparent; }
+.track :global(*) { pointer-events: none; }

@@ -59,7 +59,7 @@ pub view Track(
   }
 
   <div
-    class="grip"
+    class="track"
     role="presentation"
     on.pointerdown={begin(event)}
     on.pointermove={follow(event)}

@@ -59,7 +59,7 @@ test "a scroll that begins on the thumbs' line leaves a settled height, and Redo
 test "wherever a scroll begins, and however it slants, it changes nothing that's shown or stored" {
   set_time_limit(3m)
   targets = each(
-    ["#model", ".track", "#sketch-noon", ".tools"],
+    ["#model", ".sun", "#sketch-noon", ".tools"],
     [".board", ".editor .row", ".floor:nth-child(4)", ".thumbs"],
     [".message", "#hint", ".inspector"],
   )
@@ -72,7 +72,7 @@ test "wherever a scroll begins, and however it slants, it changes nothing that's
   for target in targets {
     for third in [0.0, 1.0, 2.0] {
       share = (third + 0.1 + 0.8 * rng.float()) / 3.0
-      down = if target is "#model" | ".track" { -120.0 } else { 120.0 }
+      down = if target is "#model" | ".sun" { -120.0 } else { 120.0 }
       swipe(
         tab,
         css(target),
@@ -226,7 +226,7 @@ test "whatever was used last, a thumb goes where it's dragged as far as the othe
 
 test "the sun follows a tap or a drag, and goes back if the drag is interrupted" {
   tab = on_a_phone("hamlet-1")
-  sun = css(".track")
+  sun = css(".sun")
   tab.tap(sun)
   expect tab.value("Sun") == "18"
   tab.finger_down(sun, 180.0, 14.0)
@@ -245,7 +245,7 @@ test "the keys go on with the slider that the mouse last used" {
   }
 
   expect height(tab, "C1") == "3–5"
-  tab.click(css(".track"))
+  tab.click(css(".sun"))
   tab.press("right")
   expect tab.value("Sun") == "19"
 }
