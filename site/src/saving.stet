@@ -6,7 +6,8 @@ import ./rules/history { History }
 import ./rules/journal { Journal, lacks, line_for, read_history, with_line }
 import ./rules/level { TownId }
 import ./rules/outbox { Outbox }
-import ./rules/progress { Progress, read_save }
+import ./rules/progress { Progress }
+import ./rules/rescue { read_save }
 
 pub const save_key = "progress"
 pub const moves_key = "moves"

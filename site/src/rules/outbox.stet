@@ -4,10 +4,11 @@
 // therefore leaves a receipt with its changes, and holds on to them for a while. They wait again if
 // the receipt goes missing.
 import json
+import ./draft { Draft, with_drafts }
 import ./game { Game }
 import ./level { TownId }
 import ./places { Move, Place }
-import ./progress { Draft, Progress, Receipt }
+import ./progress { Progress, Receipt }
 
 const held_ms = 60_000
 
@@ -49,7 +50,7 @@ pub fn Outbox.new(first_sender: Int) -> Outbox {
 }
 
 fn with_changes(saved: Progress, changes: [Change]) -> Progress {
-  saved.with_drafts(changes.map(it => it.draft)).with_moves(changes.filter_map(it => it.move))
+  with_drafts(saved, changes.map(it => it.draft)).with_moves(changes.filter_map(it => it.move))
 }
 
 fn Outbox.waiting(self, saved: Progress) -> List<Change> {
