@@ -108,7 +108,7 @@ test "towns that were looked at while a move waited for room aren't saved with i
   tab.set_storage_full(false)
   tab.click("Next number")
   saved = json.decode<Progress>(stored_save(tab))
-  expect saved.visits.map(it => it.town.slug()) == ["hamlet-2"]
+  expect saved.towns.map(it => it.town.slug()) == ["hamlet-2"]
 }
 
 // One tab, with room for only some of what waits.

@@ -106,8 +106,8 @@ fn Draft.merged_with(self, saved: [Range]) -> List<Range> {
 pub fn with_drafts(saved: Progress, drafts: [Draft]) -> Progress {
   // Saving a plan or a hint changes no place, and adds no town that has neither to save.
   claim result.places() == saved.places()
-  claim every visit in result.visits {
-    saved.visits.has(visit) or drafts.any(it => it.town == visit.town)
+  claim every entry in result.towns {
+    saved.towns.has(entry) or drafts.any(it => it.town == entry.town)
   }
 
   // However long the drafts have waited, they cost no other town its plan.

@@ -1,14 +1,14 @@
 import ./helpers { fresh_game, hamlet, plot, won_game }
 import ./level { Level }
 import ./plan { exactly }
-import ./progress { Visit }
+import ./progress { SavedTown }
 
 const fresh: Game = fresh_game(hamlet(1))
 const won: Game = won_game(hamlet(1))
 
 fn save_with(game: Game, aid: Aid?) -> Progress {
   Progress {
-    visits: [Visit { town: hamlet(1), ranges: game.ranges(), was_won: game.is_won(), aid }],
+    towns: [SavedTown { town: hamlet(1), ranges: game.ranges(), was_won: game.is_won(), aid }],
   }
 }
 
@@ -38,16 +38,16 @@ test "a move by an older version of the page leaves a waiting town with no count
 }
 
 test "an older save's places are the towns that it opened last, even after a hint elsewhere" (
-  visits: List<Visit>,
+  towns: List<SavedTown>,
   asked_in: TownId,
 ) {
-  older = Progress { visits }
+  older = Progress { towns }
   draft = Draft(asked_in, fresh, older, is_hint: true)
   for save in [older, with_drafts(older, [draft])] {
-    expect save.latest() == (visits.last()?.town else hamlet(1))
+    expect save.latest() == (towns.last()?.town else hamlet(1))
     for level in Level.all {
       expect save.latest_at(level).number
-        == (visits.last_where(it => it.town.level == level)?.town.number else 1)
+        == (towns.last_where(it => it.town.level == level)?.town.number else 1)
     }
   }
 }

@@ -7,7 +7,7 @@ import json
 import ./draft { Draft, with_drafts }
 import ./game { Game }
 import ./level { TownId }
-import ./places { Move, Place }
+import ./places { NewPlace, Place }
 import ./progress { Progress, Receipt }
 
 const held_ms = 60_000
@@ -18,8 +18,8 @@ const receipt_ms = 2 * held_ms
 // The first and the latest time that a change was stored.
 data Sent { first_ms: Int, last_ms: Int }
 
-// A tab has a sender for each town. `move` is none if there were only hints.
-data Change { sender: Int, draft: Draft, move: Move?, sent: Sent? = none }
+// A tab has a sender for each town. `new_place` is none if there were only hints.
+data Change { sender: Int, draft: Draft, new_place: NewPlace?, sent: Sent? = none }
 
 fn has_receipt(saved: Progress, sender: Int, since_ms: Int) -> Bool {
   (saved.receipts else []).any(it => it.0 == sender and it.1 >= since_ms)
@@ -50,7 +50,8 @@ pub fn Outbox.new(first_sender: Int) -> Outbox {
 }
 
 fn with_changes(saved: Progress, changes: [Change]) -> Progress {
-  with_drafts(saved, changes.map(it => it.draft)).with_moves(changes.filter_map(it => it.move))
+  with_drafts(saved, changes.map(it => it.draft))
+    .with_new_places(changes.filter_map(it => it.new_place))
 }
 
 fn Outbox.waiting(self, saved: Progress) -> List<Change> {
@@ -70,10 +71,10 @@ pub fn Outbox.waiting_towns(self, saved: Progress) -> List<TownId> {
 }
 
 // The save without its other towns, which may be thousands.
-fn narrowed(saved: Progress, town: TownId) -> Progress {
+fn with_only(saved: Progress, town: TownId) -> Progress {
   Progress {
     saved_places: saved.places(),
-    visits: saved.visits.filter(it => it.town == town),
+    towns: saved.towns.filter(it => it.town == town),
     receipts: saved.receipts,
   }
 }
@@ -88,16 +89,16 @@ pub fn Outbox.add(
   moved_at_ms: Int? = none,
 ) {
   // A change that has been sent may yet turn up in the save, so only one that hasn't is replaced.
-  known = narrowed(saved, town)
+  known = with_only(saved, town)
   overwritten = @waiting(known).filter(it => it.draft.town == town and it.sent is not none)
   position = @changes.find_where(it => it.draft.town == town and it.sent is none)
   earlier = position.map(it => copy @changes[it].draft)
   draft = Draft(town, game, with_changes(known, overwritten), waiting: earlier, is_hint: is_hint)
-  move = moved_at_ms.map(it => @next_move(town, known, it))
+  new_place = moved_at_ms.map(it => @next_place(town, known, it))
   sender = @changes.first_where(it => it.draft.town == town)?.sender else @next_sender
   if sender == @next_sender { @next_sender += 1 }
   if position is some(index) {
-    if move is none {
+    if new_place is none {
       @changes[index].draft = draft
       return
     }
@@ -105,13 +106,13 @@ pub fn Outbox.add(
     _ = @changes.remove(index)
   }
 
-  @changes.push(Change { sender, draft, move })
+  @changes.push(Change { sender, draft, new_place })
 }
 
 // Brings the open town up to date with other tabs' moves. It adds no town that's only looked at.
 pub fn Outbox.refresh(edit self, town: TownId, game: Game, saved: Progress) {
   // Two tabs' moves can make a win between them, which neither has saved.
-  is_new_win = game.is_won() and not @over(narrowed(saved, town)).has_won(town)
+  is_new_win = game.is_won() and not @over(with_only(saved, town)).has_won(town)
 
   // What was overwritten goes again as it is, or tabs would keep giving each other more to lose.
   if is_new_win or @changes.any(it => it.draft.town == town and it.sent is none) {
@@ -121,10 +122,10 @@ pub fn Outbox.refresh(edit self, town: TownId, game: Game, saved: Progress) {
 
 // A move may be saved ahead of this tab's earlier ones, so it's dated after them whatever the clock
 // says.
-fn Outbox.next_move(self, town: TownId, saved: Progress, now_ms: Int) -> Move {
-  latest = @waiting(saved).filter_map(it => it.move?.place.moved_at_ms).max()
+fn Outbox.next_place(self, town: TownId, saved: Progress, now_ms: Int) -> NewPlace {
+  latest = @waiting(saved).filter_map(it => it.new_place?.place.moved_at_ms).max()
   moved_at_ms = max(now_ms, latest.map(it => it + 1) else now_ms)
-  Move { place: Place { town, moved_at_ms }, seen: @over(saved).places() }
+  NewPlace { place: Place { town, moved_at_ms }, seen: @over(saved).places() }
 }
 
 // A save to store, and the outbox as it will be once that has worked.
@@ -212,7 +213,7 @@ fn signed(receipts: [Receipt], changes: [Change], sent_ms: Int) -> List<Receipt>
 // The waiting town that would add least to the save. If that doesn't fit, none does.
 pub fn Outbox.smallest_town(self, saved: Progress, now_ms: Int, with_receipts: Bool) -> TownId? {
   @waiting_towns(saved).min_by(town => {
-    before = narrowed(saved, town)
+    before = with_only(saved, town)
     json.encode(@send([town], before, now_ms, with_receipts).save).size - json.encode(before).size
   })
 }
@@ -226,7 +227,7 @@ pub fn Outbox.follow(edit self, before: Progress, after: Progress, now_ms: Int) 
       @changes.any(
         it => it.sender == change.sender
           and it.sent == change.sent
-          and it.move == change.move
+          and it.new_place == change.new_place
           and it.draft == (Draft { ..change.draft, aid: it.draft.aid })
       )
     }

@@ -111,7 +111,7 @@ test "a crowd of tabs that all save at once soon has every town saved" {
 
   var rng = random.new(each(0..3))
   browser.settle(edit rng)
-  expect browser.seen_by(0).visits.count(it => it.aid == :hints(1)) == count
+  expect browser.seen_by(0).towns.count(it => it.aid == :hints(1)) == count
   expect browser.tabs.all(it => it.outbox.changes.size == 1)
 }
 

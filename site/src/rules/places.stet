@@ -20,18 +20,18 @@ pub fn latest_at(places: [Place], level: Level) -> TownId {
   places.last_where(it => it.town.level == level)?.town else TownId { level, number: 1 }
 }
 
-// A move that's on its way to the save. `seen` is the places as they were when it was made.
-pub data Move { place: Place, seen: List<Place> }
+// The place that a move has made, on its way to the save. `seen` is the places as they were then.
+pub data NewPlace { place: Place, seen: List<Place> }
 
-// Whether another tab has made this place since the move.
-fn Move.is_before(self, other: Place) -> Bool {
+// Whether another tab has made the other place since this one.
+fn NewPlace.is_before(self, other: Place) -> Bool {
   not @seen.has(other) and other.moved_at_ms >= @place.moved_at_ms
 }
 
-pub fn with_move(places: [Place], move: Move) -> List<Place> {
+pub fn with_new_place(places: [Place], added: NewPlace) -> List<Place> {
   // Unless another tab has moved since, the page and the size's button now open this town.
-  spec town = move.place.town
-  claim if places.all(it => move.seen.has(it) or it.moved_at_ms < move.place.moved_at_ms) {
+  spec town = added.place.town
+  claim if places.all(it => added.seen.has(it) or it.moved_at_ms < added.place.moved_at_ms) {
     latest(result) == town and latest_at(result, town.level) == town
   }
 
@@ -42,7 +42,7 @@ pub fn with_move(places: [Place], move: Move) -> List<Place> {
 
   // However long a move has waited, it never takes the place from a later one.
   claim every it in places {
-    if not move.seen.has(it) and it.moved_at_ms > move.place.moved_at_ms {
+    if not added.seen.has(it) and it.moved_at_ms > added.place.moved_at_ms {
       latest(result) == latest(places)
         and latest_at(result, it.town.level) == latest_at(places, it.town.level)
     }
@@ -53,9 +53,9 @@ pub fn with_move(places: [Place], move: Move) -> List<Place> {
     result.count(it => it.town.level == size) <= max(places.count(it => it.town.level == size), 1)
   }
 
-  level = move.place.town.level
-  split = places.find_where(it => move.is_before(it)) else places.size
+  level = added.place.town.level
+  split = places.find_where(it => added.is_before(it)) else places.size
   (earlier, later) = (places[..split], places[split..])
   if later.any(it => it.town.level == level) { return places }
-  earlier.filter(it => it.town.level != level) + [move.place] + later
+  earlier.filter(it => it.town.level != level) + [added.place] + later
 }

@@ -15,7 +15,10 @@ test "whatever the clock says, each size's place is the town that was moved in l
   moves: List<Place>,
 ) {
   var places = List<Place>()
-  for it in moves { places = with_move(places, Move { place: it, seen: places }) }
+  for it in moves {
+    places = with_new_place(places, NewPlace { place: it, seen: places })
+  }
+
   expect latest(places) == (moves.last()?.town else hamlet(1))
   for level in Level.all {
     numbers = [1] + moves.filter(it => it.town.level == level).map(it => Int(it.town.number))
@@ -27,21 +30,21 @@ test "whatever the clock says, each size's place is the town that was moved in l
 test "moves that waited for room leave the same places, in whatever order they arrive" (
   moves: List<(TownId, u8)>,
 ) {
-  var arrivals = List<(u8, Move)>(), on_time = List<Place>(), late = List<Place>()
+  var arrivals = List<(u8, NewPlace)>(), on_time = List<Place>(), late = List<Place>()
   for now, (town, delay) in moves {
-    move = Move { place: Place { town, moved_at_ms: now }, seen: [] }
-    arrivals.push((delay, move))
-    on_time = on_time.filter(it => it.town.level != town.level) + [move.place]
+    added = NewPlace { place: Place { town, moved_at_ms: now }, seen: [] }
+    arrivals.push((delay, added))
+    on_time = on_time.filter(it => it.town.level != town.level) + [added.place]
   }
 
-  for (_, move) in arrivals.sorted_by(it => it.0) { late = with_move(late, move) }
+  for (_, added) in arrivals.sorted_by(it => it.0) { late = with_new_place(late, added) }
   expect late == on_time
 }
 
 test "a move that waited gives way to one that another tab made in the same millisecond" {
-  waiting = Move { place: place("city-7", 50), seen: [] }
-  expect opened(with_move([place("city-9", 50)], waiting))
+  waiting = NewPlace { place: place("city-7", 50), seen: [] }
+  expect opened(with_new_place([place("city-9", 50)], waiting))
     == "city-9 hamlet-1 village-1 borough-1 city-9"
-  expect opened(with_move([place("hamlet-2", 50)], waiting))
+  expect opened(with_new_place([place("hamlet-2", 50)], waiting))
     == "hamlet-2 hamlet-2 village-1 borough-1 city-7"
 }

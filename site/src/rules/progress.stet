@@ -2,31 +2,35 @@
 import json { Json }
 import ./aid { Aid }
 import ./level { Level, TownId }
-import ./places { Move, Place, with_move }
+import ./places { NewPlace, Place, with_new_place }
 import ./plan { Range }
 
-// `aid` is none in an older save.
-pub data Visit { town: TownId, ranges: List<Range>, was_won: Bool, aid: Aid? = none }
-pub Visit is Json
+// A town that has been moved in or has had a hint. An older save also has those that were only
+// looked at, and has no `aid`.
+pub data SavedTown { town: TownId, ranges: List<Range>, was_won: Bool, aid: Aid? = none }
+pub SavedTown is Json
 
 // A sender, and the time up to which its changes are in the save. outbox.stet says what they're
 // for.
 pub type Receipt = (Int, Int)
 
-// Each town has one visit at most, and the one that was saved last comes last. `saved_places` and
+// No town is listed twice, and the one that was saved last comes last. `saved_places` and
 // `receipts` are none in an older save.
 pub data Progress {
   saved_places: List<Place>? = none,
-  visits: List<Visit> = [],
+  towns: List<SavedTown> = [],
   receipts: List<Receipt>? = none,
 }
 
-pub Progress is Json { saved_places as "places" }
+pub Progress is Json {
+  saved_places as "places"
+  towns as "visits"
+}
 
 // A town that has been won stays so, even if it's played again.
 pub fn Progress.record(edit self, town: TownId, ranges: [Range], is_won: Bool, aid: Aid? = none) {
   // Saving one town never loses another.
-  claim every visit in old @visits { visit.town == town or @visits.has(visit) }
+  claim every saved in old @towns { saved.town == town or @towns.has(saved) }
 
   // The plan that was saved comes back, and every other town's is as it was.
   claim @ranges_of(town) == ranges
@@ -35,7 +39,7 @@ pub fn Progress.record(edit self, town: TownId, ranges: [Range], is_won: Bool, a
   }
 
   // The town's win is counted once.
-  claim @visits.count(it => it.town == town) == 1
+  claim @towns.count(it => it.town == town) == 1
   claim every other: TownId {
     @has_won(other) == ((old self).has_won(other) or (other == town and is_won))
   }
@@ -48,30 +52,30 @@ pub fn Progress.record(edit self, town: TownId, ranges: [Range], is_won: Bool, a
 
   was_won = is_won or @has_won(town)
   kept_aid = if @has_won(town) { @aid_of(town) } else { aid }
-  @visits.retain(it => it.town != town)
-  @visits.push(Visit { town, ranges, was_won, aid: kept_aid })
+  @towns.retain(it => it.town != town)
+  @towns.push(SavedTown { town, ranges, was_won, aid: kept_aid })
 }
 
 pub fn Progress.has_won(self, town: TownId) -> Bool {
-  @visits.any(it => it.town == town and it.was_won)
+  @towns.any(it => it.town == town and it.was_won)
 }
 
 pub fn Progress.ranges_of(self, town: TownId) -> List<Range> {
-  visit = @visits.first_where(it => it.town == town) else return []
-  visit.ranges
+  saved = @towns.first_where(it => it.town == town) else return []
+  saved.ranges
 }
 
 pub fn Progress.aid_of(self, town: TownId) -> Aid? {
-  (try @visits.first_where(it => it.town == town)).aid
+  (try @towns.first_where(it => it.town == town)).aid
 }
 
 // An older save's places are the towns that it opened last.
 pub fn Progress.places(self) -> List<Place> {
-  if @saved_places is some(saved) { return saved }
+  if @saved_places is some(known) { return known }
   var found = List<Place>()
-  for visit in @visits {
-    found.retain(it => it.town.level != visit.town.level)
-    found.push(Place { town: visit.town, moved_at_ms: 0 })
+  for saved in @towns {
+    found.retain(it => it.town.level != saved.town.level)
+    found.push(Place { town: saved.town, moved_at_ms: 0 })
   }
 
   found
@@ -81,26 +85,29 @@ pub fn Progress.latest(self) -> TownId { places.latest(@places()) }
 
 pub fn Progress.latest_at(self, level: Level) -> TownId { places.latest_at(@places(), level) }
 
-pub fn Progress.with_moves(take self, moves: [Move]) -> Progress {
+pub fn Progress.with_new_places(take self, new_places: [NewPlace]) -> Progress {
   // Without a move no place changes, and a move changes only its own size's.
-  claim if moves.is_empty() { result.places() == (old self).places() }
-  claim if moves.size == 1 { result.places() == with_move((old self).places(), moves[0]) }
+  claim if new_places.is_empty() { result.places() == (old self).places() }
+  claim if new_places.size == 1 {
+    result.places() == with_new_place((old self).places(), new_places[0])
+  }
+
   claim every level: Level {
-    moves.any(it => it.place.town.level == level)
+    new_places.any(it => it.place.town.level == level)
       or result.latest_at(level) == (old self).latest_at(level)
   }
 
-  claim identical(result.visits, old @visits)
+  claim identical(result.towns, old @towns)
 
   var moved = @places()
-  for move in moves { moved = with_move(moved, move) }
+  for it in new_places { moved = with_new_place(moved, it) }
   Progress { ..self, saved_places: moved }
 }
 
 pub fn Progress.wins_at(self, level: Level) -> Size {
-  @visits.count(it => it.town.level == level and it.was_won)
+  @towns.count(it => it.town.level == level and it.was_won)
 }
 
 pub fn Progress.unaided_wins_at(self, level: Level) -> Size {
-  @visits.count(it => it.town.level == level and it.was_won and it.aid == :hints(0))
+  @towns.count(it => it.town.level == level and it.was_won and it.aid == :hints(0))
 }

@@ -1,7 +1,7 @@
 // Reads a save, and rescues what it can from one that's damaged.
 import json { Json }
 import ./places { Place }
-import ./progress { Progress, Visit }
+import ./progress { Progress, SavedTown }
 
 // What could be read of a save. `progress` is none if that's nothing.
 pub data Reading { progress: Progress?, is_damaged: Bool = false }
@@ -12,10 +12,10 @@ pub fn read_save(text: Str) -> Reading {
   claim result.is_damaged or result.progress == json.try_decode<Progress>(text)
 
   if json.try_decode<Progress>(text) is some(progress) { return Reading { progress } }
-  (found, visits) = (records_within<Place>(text), records_within<Visit>(text))
+  (found, towns) = (records_within<Place>(text), records_within<SavedTown>(text))
   saved_places = if found.is_empty() { none } else { found }
   Reading {
-    progress: if visits.is_empty() { none } else { Progress { saved_places, visits } },
+    progress: if towns.is_empty() { none } else { Progress { saved_places, towns } },
     is_damaged: true,
   }
 }
