@@ -22,7 +22,7 @@ data Sent { first_ms: Int, last_ms: Int }
 data Change { sender: Int, draft: Draft, new_place: NewPlace?, sent: Sent? = none }
 
 fn has_receipt(saved: Progress, sender: Int, since_ms: Int) -> Bool {
-  (saved.receipts else []).any(it => it.0 == sender and it.1 >= since_ms)
+  (saved.receipts else []).any(it => it.sender == sender and it.sent_ms >= since_ms)
 }
 
 // A receipt covers all that its sender had sent by then.
@@ -172,14 +172,14 @@ pub fn Outbox.send(
 
   // No other tab loses a receipt that it still needs.
   claim every receipt in saved.receipts else [] {
-    if receipt.1 >= now_ms - held_ms and not @changes.any(it => it.sender == receipt.0) {
-      has_receipt(result.save, receipt.0, receipt.1)
+    if receipt.sent_ms >= now_ms - held_ms and not @changes.any(it => it.sender == receipt.sender) {
+      has_receipt(result.save, receipt.sender, receipt.sent_ms)
     }
   }
 
   sent_ms = max(now_ms, @sent_ms + 1)
   going = @waiting(saved).filter(it => towns.has(it.draft.town))
-  var receipts = saved.receipts.map(all => all.filter(it => it.1 >= now_ms - receipt_ms))
+  var receipts = saved.receipts.map(all => all.filter(it => it.sent_ms >= now_ms - receipt_ms))
   var changes = @changes.filter(it => not it.is_settled(saved, now_ms))
   if with_receipts {
     receipts = signed(receipts else [], going, sent_ms)
@@ -197,14 +197,15 @@ pub fn Outbox.send(
 }
 
 fn signed(receipts: [Receipt], changes: [Change], sent_ms: Int) -> List<Receipt> {
-  claim every change in changes { result.has((change.sender, sent_ms)) }
+  claim every change in changes { result.has(Receipt { sender: change.sender, sent_ms }) }
   claim every receipt in receipts {
-    changes.any(it => it.sender == receipt.0) or result.has(receipt)
+    changes.any(it => it.sender == receipt.sender) or result.has(receipt)
   }
 
-  var all = receipts.filter(receipt => not changes.any(it => it.sender == receipt.0))
+  var all = receipts.filter(receipt => not changes.any(it => it.sender == receipt.sender))
   for change in changes {
-    if not all.has((change.sender, sent_ms)) { all.push((change.sender, sent_ms)) }
+    receipt = Receipt { sender: change.sender, sent_ms }
+    if not all.has(receipt) { all.push(receipt) }
   }
 
   all
@@ -243,7 +244,7 @@ pub fn Outbox.follow(edit self, before: Progress, after: Progress, now_ms: Int) 
 
   // Hints that were overwritten will be sent again by the tab that asked for them.
   if (before.receipts else []).any(
-    it => it.1 >= now_ms - held_ms and not has_receipt(after, it.0, it.1)
+    it => it.sent_ms >= now_ms - held_ms and not has_receipt(after, it.sender, it.sent_ms)
   ) {
     for edit change in @changes { change.draft.forget_others_hints() }
   }

@@ -10,9 +10,20 @@ import ./plan { Range }
 pub data SavedTown { town: TownId, ranges: List<Range>, was_won: Bool, aid: Aid? = none }
 pub SavedTown is Json
 
-// A sender, and the time up to which its changes are in the save. outbox.stet says what they're
-// for.
-pub type Receipt = (Int, Int)
+// Says that a sender's changes are in the save, up to those that it sent at this time. outbox.stet
+// says what that's for.
+pub data Receipt { sender: Int, sent_ms: Int }
+
+// It's stored as a pair, which takes less room.
+pub Receipt is StandIn {
+  As = (Int, Int)
+
+  fn stand_in(self) -> (Int, Int) { (@sender, @sent_ms) }
+
+  fn from_stand_in(take pair: (Int, Int)) -> Receipt? {
+    Receipt { sender: pair.0, sent_ms: pair.1 }
+  }
+}
 
 // No town is listed twice, and the one that was saved last comes last. `saved_places` and
 // `receipts` are none in an older save.
