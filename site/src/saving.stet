@@ -60,16 +60,14 @@ pub fn read_again() {
 // A change is noted against the save that the plan on show came from, so that it undoes nothing
 // that this tab hasn't yet heard of.
 pub fn note_move(town: TownId, history: History) {
-  @outbox.add(town, history.current(), @saved.progress, moved_at_ms: Clock.now().ms())
+  @outbox.add_move(town, history.current(), @saved.progress, Clock.now().ms())
   known = stored_shelf().lines() + @own_lines.map(it => it.1[..])
   line = line_for(town, Journal(history), known, Clock.now().ms())
   @own_lines.retain(it => it.0 != town)
   @own_lines.push((town, line))
 }
 
-pub fn note_hint(town: TownId, game: Game) {
-  @outbox.add(town, game, @saved.progress, is_hint: true)
-}
+pub fn note_hint(town: TownId, game: Game) { @outbox.add_hint(town, game, @saved.progress) }
 
 // Saves whatever fits, and mends damage.
 pub fn save_plans(town: TownId, game: Game, is_by_player: Bool = false) {

@@ -16,3 +16,11 @@ pub fn Aid.plus(self, more: Size) -> Aid {
 pub spec fn is_no_less(after: Aid, before: Aid) -> Bool {
   if after is :hints(count) { before is :hints(least) and count >= least }
 }
+
+// Adds a tab's new hints to the count that's saved. `known` is the count as that tab knows it, new
+// hints included.
+pub fn merged_count(saved: Size, known: Size, new_hints: Size) -> Aid {
+  // The save may have gone back since the tab read it, as when it's cleared and begun again. The
+  // hints that it has lost are then added too, or a win could be called unaided after a hint.
+  Aid.hints(saved).plus(max(new_hints, known - saved))
+}

@@ -1,6 +1,6 @@
 // A town's plan and hints on their way to the save, and how they're merged with what other tabs
 // have saved meanwhile. The outbox makes the drafts, and decides when they go.
-import ./aid { Aid, is_no_less }
+import ./aid { Aid, is_no_less, merged_count }
 import ./game { Game }
 import ./grid { plots }
 import ./level { TownId }
@@ -72,14 +72,16 @@ fn Draft.aid_with(self, saved: Progress) -> Aid {
   }
 
   match (saved.aid_of(@town), @aid) {
-    (some(:hints(theirs)), :hints(ours)) => Aid.hints(theirs).plus(max(@new_hints, ours - theirs))
+    (some(:hints(theirs)), :hints(ours)) => merged_count(theirs, ours, @new_hints)
     (none, _) if not @is_overtaken(saved.ranges_of(@town)) => @aid
     // This includes a move that an older version of the page has saved since.
     else => :uncounted
   }
 }
 
-// A win keeps the count that it was made with, since no hint is added after it.
+// Leaves only this draft's own hints in its count. Hints that were overwritten are sent again by
+// the tab that asked for them, so they'd be counted twice if this one put them back too. A
+// win keeps the count that it was made with, since no hint is added after it.
 pub fn Draft.forget_others_hints(edit self) {
   if @aid is :hints(_) and not @was_won { @aid = :hints(@new_hints) }
 }

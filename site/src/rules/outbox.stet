@@ -34,6 +34,10 @@ fn Change.is_settled(self, saved: Progress, now_ms: Int) -> Bool {
   @is_in(saved) and @sent is some(sent) and sent.last_ms < now_ms - held_ms
 }
 
+// A change that has been sent may yet turn up in the save, so only one that hasn't can be replaced.
+// A town has at most one of those.
+fn Change.is_unsent_in(self, town: TownId) -> Bool { @draft.town == town and @sent is none }
+
 fn Change.sent_at(self, last_ms: Int) -> Change {
   Change { ..self, sent: Sent { first_ms: @sent?.first_ms else last_ms, last_ms } }
 }
@@ -79,34 +83,18 @@ fn with_only(saved: Progress, town: TownId) -> Progress {
   }
 }
 
-// `moved_at_ms` is given for a move, which makes the town its size's place.
-pub fn Outbox.add(
-  edit self,
-  town: TownId,
-  game: Game,
-  saved: Progress,
-  is_hint: Bool = false,
-  moved_at_ms: Int? = none,
-) {
-  // A change that has been sent may yet turn up in the save, so only one that hasn't is replaced.
+// A move also makes the town its size's place.
+pub fn Outbox.add_move(edit self, town: TownId, game: Game, saved: Progress, now_ms: Int) {
   known = with_only(saved, town)
-  overwritten = @waiting(known).filter(it => it.draft.town == town and it.sent is not none)
-  position = @changes.find_where(it => it.draft.town == town and it.sent is none)
-  earlier = position.map(it => copy @changes[it].draft)
-  draft = Draft(town, game, with_changes(known, overwritten), waiting: earlier, is_hint: is_hint)
-  new_place = moved_at_ms.map(it => @next_place(town, known, it))
-  sender = @changes.first_where(it => it.draft.town == town)?.sender else @next_sender
-  if sender == @next_sender { @next_sender += 1 }
-  if position is some(index) {
-    if new_place is none {
-      @changes[index].draft = draft
-      return
-    }
-
-    _ = @changes.remove(index)
-  }
-
+  draft = @next_draft(town, game, known)
+  new_place = @next_place(town, known, now_ms)
+  sender = @sender_for(town)
+  @changes.retain(it => not it.is_unsent_in(town))
   @changes.push(Change { sender, draft, new_place })
+}
+
+pub fn Outbox.add_hint(edit self, town: TownId, game: Game, saved: Progress) {
+  @put_draft(@next_draft(town, game, with_only(saved, town), is_hint: true))
 }
 
 // Brings the open town up to date with other tabs' moves. It adds no town that's only looked at.
@@ -115,9 +103,38 @@ pub fn Outbox.refresh(edit self, town: TownId, game: Game, saved: Progress) {
   is_new_win = game.is_won() and not @over(with_only(saved, town)).has_won(town)
 
   // What was overwritten goes again as it is, or tabs would keep giving each other more to lose.
-  if is_new_win or @changes.any(it => it.draft.town == town and it.sent is none) {
-    @add(town, game, saved)
+  if is_new_win or @changes.any(it => it.is_unsent_in(town)) {
+    @put_draft(@next_draft(town, game, with_only(saved, town)))
   }
+}
+
+// The draft takes over from the town's unsent one, and comes on top of any that were overwritten.
+fn Outbox.next_draft(
+  self,
+  town: TownId,
+  game: Game,
+  saved: Progress,
+  is_hint: Bool = false,
+) -> Draft {
+  overwritten = @waiting(saved).filter(it => it.draft.town == town and it.sent is not none)
+  earlier = copy @changes.first_where(it => it.is_unsent_in(town))?.draft
+  Draft(town, game, with_changes(saved, overwritten), waiting: earlier, is_hint: is_hint)
+}
+
+// An unsent move keeps its new place, and its position among the changes.
+fn Outbox.put_draft(edit self, take draft: Draft) {
+  if @changes.find_where(it => it.is_unsent_in(draft.town)) is some(index) {
+    @changes[index].draft = draft
+  } else {
+    sender = @sender_for(draft.town)
+    @changes.push(Change { sender, draft, new_place: none })
+  }
+}
+
+fn Outbox.sender_for(edit self, town: TownId) -> Int {
+  if @changes.first_where(it => it.draft.town == town) is some(change) { return change.sender }
+  @next_sender += 1
+  @next_sender - 1
 }
 
 // A move may be saved ahead of this tab's earlier ones, so it's dated after them whatever the clock
@@ -242,7 +259,7 @@ pub fn Outbox.follow(edit self, before: Progress, after: Progress, now_ms: Int) 
 
   @changes.retain(it => not it.is_settled(before, now_ms))
 
-  // Hints that were overwritten will be sent again by the tab that asked for them.
+  // A recent receipt has gone, so some tab's changes were overwritten, perhaps with hints in them.
   if (before.receipts else []).any(
     it => it.sent_ms >= now_ms - held_ms and not has_receipt(after, it.sender, it.sent_ms)
   ) {

@@ -68,12 +68,12 @@ test "however tabs overwrite each other as the room changes, each move and hint 
         game.set(plot(own_plots[tab]), range)
         plans[index].set(plot(own_plots[tab]), range)
         latest = town
-        browser.tabs[tab].outbox.add(town, game, saved, moved_at_ms: browser.now_ms)
+        browser.tabs[tab].outbox.add_move(town, game, saved, browser.now_ms)
         browser.save(tab)
       }
       3..=5 => {
         hints[index] += 1
-        browser.tabs[tab].outbox.add(town, game, saved, is_hint: true)
+        browser.tabs[tab].outbox.add_hint(town, game, saved)
         browser.save(tab)
       }
       6 | 7 => browser.hear(tab, 1 + rng.below(3))
@@ -105,7 +105,7 @@ test "a crowd of tabs that all save at once soon has every town saved" {
   }
 
   for tab in 0..count {
-    browser.tabs[tab].outbox.add(hamlet(tab + 1), fresh, Progress {}, is_hint: true)
+    browser.tabs[tab].outbox.add_hint(hamlet(tab + 1), fresh, Progress {})
     browser.save(tab)
   }
 
@@ -116,7 +116,7 @@ test "a crowd of tabs that all save at once soon has every town saved" {
 }
 
 fn after_a_hint(edit outbox: Outbox, town: TownId, saved: Progress, now_ms: Int) -> Progress {
-  outbox.add(town, fresh, saved, is_hint: true)
+  outbox.add_hint(town, fresh, saved)
   sending = outbox.send([town], saved, now_ms, true)
   outbox = sending.outbox
   sending.save
