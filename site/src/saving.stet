@@ -3,11 +3,11 @@ import storage
 import widgets/toasts
 import ./rules/game { Game }
 import ./rules/history { History }
-import ./rules/journal { Journal, lacks, line_for, read_history, with_line }
 import ./rules/level { TownId }
 import ./rules/outbox { Outbox }
 import ./rules/progress { Progress }
 import ./rules/rescue { read_save }
+import ./rules/shelf { OwnLines, Shelf }
 
 pub const save_key = "progress"
 pub const moves_key = "moves"
@@ -28,9 +28,7 @@ data Saved { text: Text?, progress: Progress, is_damaged: Bool = false }
 var saved = load()
 var outbox = Outbox(100_000_000 + Random.below(800_000_000))
 
-// This tab's lines of the shelf. It keeps them once they're saved, to put back any that another tab
-// overwrites.
-var own_lines = List<(TownId, Text)>()
+var own_lines = OwnLines()
 
 live waiting_towns = @outbox.waiting_towns(@saved.progress)
 pub live progress = @outbox.over(@saved.progress)
@@ -61,10 +59,7 @@ pub fn read_again() {
 // that this tab hasn't yet heard of.
 pub fn note_move(town: TownId, history: History) {
   @outbox.add_move(town, history.current(), @saved.progress, Clock.now().ms())
-  known = stored_shelf().lines() + @own_lines.map(it => it.1[..])
-  line = line_for(town, Journal(history), known, Clock.now().ms())
-  @own_lines.retain(it => it.0 != town)
-  @own_lines.push((town, line))
+  @own_lines.add(town, history, stored_shelf(), Clock.now().ms())
 }
 
 pub fn note_hint(town: TownId, game: Game) { @outbox.add_hint(town, game, @saved.progress) }
@@ -103,26 +98,21 @@ fn send(towns: [TownId], with_receipts: Bool) -> Bool {
   true
 }
 
-fn stored_shelf() -> Text { Storage.get(:unsent, moves_key) else "" }
+fn stored_shelf() -> Shelf { Shelf.read(Storage.get(:unsent, moves_key) else "") }
 
-// A town's moves wait for its plan, since those that are stored still lead to the plan that is.
 pub fn save_moves() {
   var shelf = stored_shelf()
   loop {
-    lines = shelf.lines()
-    @own_lines.retain(it => lines.has(it.1) or lacks(lines, it.1, @progress))
-    ready = @own_lines.filter(it => lacks(lines, it.1, @saved.progress))
-    shelf = ready.map(it => with_line(shelf, it.1)).min_by(it => it.size) else break
-    @moves_slot.set(shelf)
+    @own_lines.forget_outdated(shelf, @progress)
+    shelf = @own_lines.next_shelf(shelf, @saved.progress) else break
+    @moves_slot.set(shelf.text)
     if @moves_slot.has_failed { return }
   }
 
   // This ends a warning about moves that another tab has since replaced.
-  if @moves_slot.has_failed { @moves_slot.set(shelf) }
+  if @moves_slot.has_failed { @moves_slot.set(shelf.text) }
 }
 
 pub fn history_of(town: TownId, game: Game) -> History {
-  shelf = stored_shelf()
-  waiting = @own_lines.first_where(it => it.0 == town and lacks(shelf.lines(), it.1, @progress))
-  read_history(waiting?.1 else shelf, town, game)
+  @own_lines.history_of(town, game, stored_shelf(), @progress)
 }

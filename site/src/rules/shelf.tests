@@ -1,7 +1,7 @@
 import random
 import ./grid { Plot }
 import ./helpers { fresh_game, hamlet, plot }
-import ./plan { exactly }
+import ./plan { Range, exactly }
 
 type Step = set(Plot, Range) | start_over | undo | redo
 
@@ -23,8 +23,10 @@ fn played(town: TownId, steps: [Step]) -> History {
 }
 
 // The clock has stopped, so the turns alone keep the order.
-fn with_journal(shelf: Str, town: TownId, journal: Journal) -> Text {
-  with_line(shelf, line_for(town, journal, shelf.lines(), 50))
+fn with_moves(shelf: Shelf, town: TownId, history: History) -> Shelf {
+  var own = OwnLines()
+  own.add(town, history, shelf, 50)
+  shelf.with_line(own.lines[0])
 }
 
 // A1 is 4, and B1 was 5 until that was undone.
@@ -38,15 +40,15 @@ const short_line = `hamlet-1 {"start":[{"low":1,"high":5},{"low":1,"high":5},{"l
   + `"moves":[[[0,4,4]],[[1,5,5]]],"at":1}`
 
 test "moves are saved in this form, and are read with or without their turn" {
-  expect with_journal("", hamlet(1), Journal(short_history())) == "{short_line} 50"
-  expect read_history(short_line + each("", " 50"), hamlet(1), short_history().current())
+  expect with_moves(Shelf.read(""), hamlet(1), short_history()).text == "{short_line} 50"
+  expect Shelf.read(short_line + each("", " 50")).history_of(hamlet(1), short_history().current())
     == short_history()
 }
 
 test "any history comes back as it was saved" (steps: List<Step>) {
   town = TownId { level: :village, number: 1 }
   history = played(town, [Step.set(plot("A1"), exactly(2))] + steps)
-  found = read_history(with_journal(short_line, town, Journal(history)), town, history.current())
+  found = with_moves(Shelf.read(short_line), town, history).history_of(town, history.current())
   expect found.games.map(it => it.ranges()) == history.games.map(it => it.ranges())
   expect found.at == history.at
 }
@@ -65,21 +67,19 @@ test "moves that make no sense, or lead to another plan, are dropped" {
   )
 
   game = short_history().current()
-  expect read_history(short_line.replace(sound, damaged), hamlet(1), game) == History(game)
+  expect Shelf.read(short_line.replace(sound, damaged)).history_of(hamlet(1), game) == History(game)
 }
 
-fn towns_kept(shelf: Str) -> List<Int> {
+fn towns_kept(shelf: Shelf) -> List<Int> {
   game = short_history().current()
-  List
-    .filled_by(30, it => Int(it) + 1)
-    .filter(it => read_history(shelf, hamlet(it), game).can_undo())
+  List.filled_by(30, it => Int(it) + 1).filter(it => shelf.history_of(hamlet(it), game).can_undo())
 }
 
 test "the 20 towns that were moved in last are kept" (choices: List<u8>) {
-  journal = Journal(short_history())
-  var shelf = "", latest = List<Int>()
+  history = short_history()
+  var shelf = Shelf.read(""), latest = List<Int>()
   for number in List.filled_by(19, it => Int(it) + 1) + choices.map(it => Int(it) % 30 + 1) {
-    shelf = with_journal(shelf, hamlet(number), journal)
+    shelf = with_moves(shelf, hamlet(number), history)
     latest = [number] + latest.filter(it => it != number)
   }
 
@@ -89,28 +89,28 @@ test "the 20 towns that were moved in last are kept" (choices: List<u8>) {
 
 test "damage to one town's line costs no other town its moves" (noise: Text) {
   scrap = each(noise, "hamlet-7", "hamlet-8 7", "hamlet-99")
-  journal = Journal(short_history())
-  var shelf = ""
-  for number in 1..=20 { shelf = with_journal(shelf, hamlet(number), journal) }
-  shelf = shelf.replace("hamlet-7 ", "hamlet-7 oops\n{scrap}\n")
-  expect towns_kept(with_journal(shelf, hamlet(9), journal)).size == 19
+  history = short_history()
+  var shelf = Shelf.read("")
+  for number in 1..=20 { shelf = with_moves(shelf, hamlet(number), history) }
+  shelf = Shelf.read(shelf.text.replace("hamlet-7 ", "hamlet-7 oops\n{scrap}\n"))
+  expect towns_kept(with_moves(shelf, hamlet(9), history)).size == 19
 }
 
 test "in whatever order the lines arrive, the latest 20 are kept, and then none is lacking" (
   seed: u32,
 ) {
   (journal, plan) = (Journal(short_history()), short_history().current().ranges())
-  var lines = List<Text>(), progress = Progress {}, shelf = "", rng = random.new(seed)
+  var lines = List<Line>(), progress = Progress {}, shelf = Shelf.read(""), rng = random.new(seed)
   for number in 1..=30 {
     progress.record(hamlet(number), plan, false)
-    lines.push(line_for(hamlet(number), journal, [], number))
+    lines.push(Line(hamlet(number), journal, [], number))
   }
 
   rng.shuffle(edit lines)
   for line in lines {
-    if lacks(shelf.lines(), line, progress) { shelf = with_line(shelf, line) }
+    if shelf.lacks(line, progress) { shelf = shelf.with_line(line) }
   }
 
   expect towns_kept(shelf) == List.filled_by(20, it => Int(it) + 11)
-  expect not lines.any(it => lacks(shelf.lines(), it, progress))
+  expect not lines.any(it => shelf.lacks(it, progress))
 }
