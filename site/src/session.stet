@@ -1,6 +1,5 @@
 // The game that's being played, and what the player is looking at.
 import router
-import storage
 import widgets/toasts
 import ./rules/clue { Clue, Hour }
 import ./rules/day { Time, dusk, hour_at, nearest_hour, time_of }
@@ -12,14 +11,11 @@ import ./rules/level { Level, TownId }
 import ./rules/plan { Bound, Range }
 import ./saving
 
-live other_plans = storage.watch(saving.save_key, on.outside_change: hear_of_plans())
-live other_moves = storage.watch(saving.moves_key, on.outside_change: hear_of_moves())
-
 // What the address asked for as the page opened.
 var link = router.query("town")
 
 pub var town = TownId.from_slug(@link else "") else saving.progress.latest()
-pub var history = resume(@town)
+pub var history = saving.resume(@town, generate(@town))
 pub live current = @history.current()
 pub var selected = @current.first_marked_roof()
 pub var time: Time = time_of(:morning)
@@ -33,6 +29,8 @@ pub var slip: Slip? = none
 
 // The bound that ">" or "<" has begun on the selected plot, while it waits for its digit.
 pub var awaited: Bound? = none
+
+live other_tabs = saving.other_tabs(@town, @current.puzzle, on.heard: follow(value))
 
 pub live evidence = @current.puzzle.evidence
 pub live season = @evidence.season
@@ -54,21 +52,17 @@ tested claim @slip is none or (@hint is none and @current.first_mistake() is non
 tested claim @selected.is_within(@current.side())
 tested claim @awaited is none or not @evidence.is_given(@selected)
 
-fn resume(id: TownId) -> History {
-  saving.history_of(id, Game.resumed(generate(id), saving.progress.ranges_of(id)))
-}
-
 pub fn open(id: TownId) {
   if id == @town { return }
   @town = id
-  take_up(resume(id))
+  take_up(saving.resume(id, generate(id)))
   select(@current.first_marked_roof())
   show_hour(:morning)
 }
 
 pub fn open_level(chosen: Level) {
   // The latest move may be one that this tab hasn't yet heard of.
-  catch_up()
+  follow(saving.catch_up(@town, @current.puzzle))
   open(saving.progress.latest_at(chosen))
 }
 
@@ -85,7 +79,7 @@ task remember_town {
   restart on @town
 
   router.replace("?town={@town.slug()}")
-  catch_up()
+  follow(saving.catch_up(@town, @current.puzzle))
 }
 
 task report_bad_link {
@@ -98,38 +92,10 @@ task report_bad_link {
   }
 }
 
-// The history is dropped, since Undo would otherwise erase the other tab's work.
-fn follow_other_tab() {
-  saving.read_again()
-  theirs = Game.resumed(@current.puzzle, saving.progress.ranges_of(@town))
-  if theirs.plan != @current.plan { take_up(History(theirs)) }
-}
-
-// There may be room again for what this tab couldn't save, or damage to mend.
-fn catch_up() {
-  follow_other_tab()
-  saving.save_plans(@town, @current, is_by_player: true)
-  saving.save_moves()
-}
-
-// The other tab's moves are on their way, and it may be closed before it could put them back. So
-// this tab's wait until those are heard of, or for a moment if there are none.
-fn hear_of_plans() {
-  follow_other_tab()
-  saving.save_plans(@town, @current)
-  save_moves_soon()
-}
-
-fn hear_of_moves() {
-  follow_other_tab()
-  saving.save_moves()
-}
-
-action save_moves_soon() {
-  restart if running
-
-  await sleep(200ms)
-  hear_of_moves()
+// Saving hands back the open town's game, which differs from this tab's if another has moved there.
+// The history is then dropped, since Undo would otherwise erase the other tab's work.
+fn follow(take saved: Game) {
+  if saved.plan != @current.plan { take_up(History(saved)) }
 }
 
 pub fn select(plot: Plot) {
@@ -196,13 +162,11 @@ fn after_change(slip: Slip? = none) {
   @hint = none
   @slip = slip
   end_wait()
-  saving.note_move(@town, @history)
-  catch_up()
+  follow(saving.save_move(@town, @history))
 }
 
 pub fn ask_for_hint() {
-  saving.note_hint(@town, @current)
-  catch_up()
+  follow(saving.save_hint(@town, @current))
   @hint = @current.hint()
   @is_hint_explained = false
   @slip = none

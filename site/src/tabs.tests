@@ -1,6 +1,6 @@
 // Tabs that share the save, while there's room in it. waiting.tests has them when there's none.
 import json
-import test_tabs { open_tab }
+import test_tabs { open_tab, wait }
 import ./playing { build, fresh_hamlet, has_no_moves, heights, open_town, played_in, town_shown }
 import ./rules/helpers { hamlet }
 import ./rules/level { TownId }
@@ -75,4 +75,14 @@ test "a tab puts back its moves if another overwrites them, even ones that left 
   plant_moves(tab, stale)
   tab.reload()
   expect tab.is_enabled("Undo") and tab.is_enabled("Redo") == is_undone
+}
+
+test "a town that's opened just after another tab has saved keeps its own plan and moves" {
+  set_time_limit(2m)
+  tab = played_in("hamlet-2", "A1=5")
+  tab.click("Previous number")
+  _ = played_in("hamlet-1", "A1=2")
+  tab.click("Next number")
+  wait(1s)
+  expect heights(tab).starts_with("5 1–5 3 ") and tab.is_enabled("Undo")
 }

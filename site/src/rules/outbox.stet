@@ -149,12 +149,14 @@ fn Outbox.next_place(self, town: TownId, saved: Progress, now_ms: Int) -> NewPla
 pub data Sending { save: Progress, outbox: Outbox }
 
 // Without receipts, the towns' changes take a little less room, and are forgotten at once.
+pub type Signing = with_receipts | without_receipts
+
 pub fn Outbox.send(
   self,
   towns: [TownId],
   saved: Progress,
   now_ms: Int,
-  with_receipts: Bool,
+  signing: Signing,
 ) -> Sending {
   // Whatever is waiting, sending some towns costs no other its plan, its win or its count.
   claim every town: TownId {
@@ -182,7 +184,7 @@ pub fn Outbox.send(
 
   // What's sent is held on to, and counts as saved for as long as the new save stands.
   claim every change in @waiting(saved) {
-    if with_receipts and towns.has(change.draft.town) {
+    if signing == :with_receipts and towns.has(change.draft.town) {
       result.outbox.changes.any(it => it.draft == change.draft and it.is_in(result.save))
     }
   }
@@ -198,7 +200,7 @@ pub fn Outbox.send(
   going = @waiting(saved).filter(it => towns.has(it.draft.town))
   var receipts = saved.receipts.map(all => all.filter(it => it.sent_ms >= now_ms - receipt_ms))
   var changes = @changes.filter(it => not it.is_settled(saved, now_ms))
-  if with_receipts {
+  if signing == :with_receipts {
     receipts = signed(receipts else [], going, sent_ms)
     changes = changes.map(it => {
       if towns.has(it.draft.town) and not it.is_in(saved) { it.sent_at(sent_ms) } else { it }
@@ -229,10 +231,10 @@ fn signed(receipts: [Receipt], changes: [Change], sent_ms: Int) -> List<Receipt>
 }
 
 // The waiting town that would add least to the save. If that doesn't fit, none does.
-pub fn Outbox.smallest_town(self, saved: Progress, now_ms: Int, with_receipts: Bool) -> TownId? {
+pub fn Outbox.smallest_town(self, saved: Progress, now_ms: Int, signing: Signing) -> TownId? {
   @waiting_towns(saved).min_by(town => {
     before = with_only(saved, town)
-    json.encode(@send([town], before, now_ms, with_receipts).save).size - json.encode(before).size
+    json.encode(@send([town], before, now_ms, signing).save).size - json.encode(before).size
   })
 }
 

@@ -25,8 +25,8 @@ fn Browser.game(self, tab: Size, town: TownId) -> Game {
 }
 
 fn Browser.save(edit self, tab: Size) {
-  while @tabs[tab].outbox.smallest_town(@seen_by(tab), @now_ms, true) is some(town) {
-    sending = @tabs[tab].outbox.send([town], @seen_by(tab), @now_ms, true)
+  while @tabs[tab].outbox.smallest_town(@seen_by(tab), @now_ms, :with_receipts) is some(town) {
+    sending = @tabs[tab].outbox.send([town], @seen_by(tab), @now_ms, :with_receipts)
     if json.encode(sending.save).size > @room { return }
     @tabs[tab] = Tab { outbox: sending.outbox, heard: @writes.size }
     @writes.push(sending.save)
@@ -117,7 +117,7 @@ test "a crowd of tabs that all save at once soon has every town saved" {
 
 fn after_a_hint(edit outbox: Outbox, town: TownId, saved: Progress, now_ms: Int) -> Progress {
   outbox.add_hint(town, fresh, saved)
-  sending = outbox.send([town], saved, now_ms, true)
+  sending = outbox.send([town], saved, now_ms, :with_receipts)
   outbox = sending.outbox
   sending.save
 }
