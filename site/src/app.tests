@@ -1,5 +1,5 @@
 import test_tabs { BrowserTab, css, open_blank_tab, open_tab, wait }
-import ./playing { build, cell, fresh_hamlet, heights, solve_hamlet }
+import ./playing { build, cell, first_win, fresh_hamlet, heights, open_town, solve_hamlet }
 import ./rules/helpers { town_named }
 import ./saves { blank_tab_with_first_save, open_after_hints }
 
@@ -14,6 +14,23 @@ test "the right heights win, and a full plan with one wrong height doesn't" {
   build(tab, "C3=1")
   expect tab.texts(css(".tally")) == ["9 of 9 settled"]
   expect not tab.is_visible("The town stands again")
+}
+
+test "the README's example plays as it's written" {
+  set_time_limit(2m)
+  tab = open_town("hamlet-1")
+  expect heights(tab) == fresh_hamlet
+  tab.click(cell("C2"))
+  expect tab.texts(css(".reading"))
+    == ["C2 is sunny in the morning. So B2 is at most 1 taller and A2 at most 2 taller."]
+  for key in [">", "4"] { tab.press(key) }
+  expect tab.name_of(cell("C2")) == "C2: 4–5, morning sunny (met)"
+  for tower in "A1=4 B1=5 A2=1 C2=4 A3=5 B3=3 C3=2".words() {
+    tab.click(cell(tower[..2]))
+    tab.press(tower[3..])
+  }
+
+  expect first_win(tab) == "First restored unaided"
 }
 
 test "the largest town fits a phone" {
