@@ -1,5 +1,7 @@
 import test_tabs { BrowserTab, css, open_blank_tab, open_tab, wait }
-import ./playing { build, cell, first_win, fresh_hamlet, heights, open_town, solve_hamlet }
+import ./playing {
+  build, build_by_keys, cell, first_win, fresh_hamlet, heights, open_town, solve_hamlet,
+}
 import ./rules/helpers { town_named }
 import ./saves { blank_tab_with_first_save, open_after_hints }
 
@@ -25,11 +27,7 @@ test "the README's example plays as it's written" {
     == ["C2 is sunny in the morning. So B2 is at most 1 taller and A2 at most 2 taller."]
   for key in [">", "4"] { tab.press(key) }
   expect tab.name_of(cell("C2")) == "C2: 4–5, morning sunny (met)"
-  for tower in "A1=4 B1=5 A2=1 C2=4 A3=5 B3=3 C3=2".words() {
-    tab.click(cell(tower[..2]))
-    tab.press(tower[3..])
-  }
-
+  build_by_keys(tab, "A1=4 B1=5 A2=1 C2=4 A3=5 B3=3 C3=2")
   expect first_win(tab) == "First restored unaided"
 }
 

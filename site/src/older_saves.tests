@@ -2,8 +2,8 @@
 import json
 import test_tabs { css }
 import ./playing {
-  after_pressing, after_visiting, build, cell, first_win, fresh_hamlet, heights, make_a_move,
-  solve_hamlet, town_shown, win_counts,
+  after_pressing, after_visiting, build, build_by_keys, first_win, fresh_hamlet, heights,
+  make_a_move, solve_hamlet, town_shown, win_counts,
 }
 import ./rules/helpers { fresh_game, hamlet, plot, town_named, won_game }
 import ./rules/level { TownId }
@@ -82,11 +82,7 @@ test "of an older save's towns, only one that was merely opened gets a count" {
   tab.click("Next town")
   expect first_win(tab) == ""
   tab.click("Next town")
-  for tower in "A1=4 B1=5 C1=1 A2=4 B2=2 C2=2 A3=5 B3=1 C3=2".words() {
-    tab.click(cell(tower[..2]))
-    tab.press(tower[3..])
-  }
-
+  build_by_keys(tab, "A1=4 B1=5 C1=1 A2=4 B2=2 C2=2 A3=5 B3=1 C3=2")
   expect first_win(tab) == "First restored unaided"
   expect win_counts(tab) == ("3, 1 unaided", "Hamlet, 3 restored, 1 unaided")
 }

@@ -58,6 +58,13 @@ pub fn build(tab: BrowserTab, towers: Str) {
   }
 }
 
+pub fn build_by_keys(tab: BrowserTab, towers: Str) {
+  for tower in towers.words() {
+    tab.click(cell(tower[..2]))
+    tab.press(tower[3..])
+  }
+}
+
 pub fn played_in(slug: Str, towers: Str) -> BrowserTab {
   tab = open_town(slug)
   build(tab, towers)

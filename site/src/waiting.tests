@@ -8,7 +8,7 @@ import ./playing {
 }
 import ./rules/level { Level }
 import ./rules/progress { Progress }
-import ./saves { is_warning, stored_save }
+import ./saves { is_warning, plant_moves, plant_save, stored_moves, stored_save }
 
 with test_tabs
 
@@ -290,16 +290,17 @@ test "a waiting tab that saves over what it hasn't seen costs no tab a plan, an 
   build(waiter, "B1=5")
 
   // The waiter's save is kept back, to land after the player's.
-  keys = ["progress", "moves"]
-  before = keys.map(it => player.stored(:unsent, it))
+  (save_before, moves_before) = (stored_save(player), stored_moves(player))
   waiter.set_storage_full(false)
   waiter.click("Previous number")
-  late = keys.map(it => player.stored(:unsent, it))
+  (late_save, late_moves) = (stored_save(player), stored_moves(player))
   waiter.close()
-  for index, key in keys { player.store(:unsent, key, before[index]) }
+  plant_save(player, save_before)
+  plant_moves(player, moves_before)
   player.click("Hint")
   build(player, "B1=5 A2=3 A3=3 B3=1 C3=1")
-  for index, key in keys { player.store(:unsent, key, late[index]) }
+  plant_save(player, late_save)
+  plant_moves(player, late_moves)
 
   player.reload()
   expect player.is_visible("First restored with 2 hints") and player.is_enabled("Undo")
